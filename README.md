@@ -1,0 +1,2 @@
+# unmix
+A Stet package that recovers independent signals from several mixtures of them, by FastICA.
