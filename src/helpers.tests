@@ -1,0 +1,34 @@
+// Helpers that the tests share. They're written out plainly, and call none of the package's code.
+
+import random
+
+pub type Rows = List<List<F64>>
+
+pub fn dot(a: [F64], b: [F64]) -> F64 {
+  var total = 0.0
+  for at, value in a { total += value * b[at] }
+  total
+}
+
+pub fn are_near(a: [F64], b: [F64], tolerance: F64) -> Bool {
+  a.size == b.size and every at in 0..a.size { a[at].is_near(b[at], tolerance) }
+}
+
+pub fn rows_are_near(a: Rows, b: Rows, tolerance: F64) -> Bool {
+  a.size == b.size and every at in 0..a.size { are_near(a[at], b[at], tolerance) }
+}
+
+// Whether each row times itself is `square`, and times any other row is 0.
+pub fn are_perpendicular(rows: Rows, square: F64) -> Bool {
+  for i, a in rows {
+    for j, b in rows {
+      if not (dot(a, b) / square).is_near(if i == j { 1.0 } else { 0.0 }, 1e-12) { return false }
+    }
+  }
+
+  true
+}
+
+pub fn bell_shaped(edit rng: random.Rng, rows: Size, columns: Size) -> Rows {
+  List.filled_by(rows, _ => List.filled_by(columns, _ => rng.normal()))
+}

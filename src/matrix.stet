@@ -1,0 +1,117 @@
+// The few matrix operations that unmixing needs. A matrix is a list of rows of one length.
+
+import math
+
+pub type Matrix = List<List<F64>>
+
+// Jacobi's method needs about ten sweeps. The limit is for rows that depend on each other, whose
+// leftovers keep shrinking but never become perpendicular.
+const max_sweeps = 60
+
+// Two rows count as perpendicular when the cosine between them is no larger than this.
+const perpendicular_cosine = 1e-15
+
+// A matrix counts as singular when its shortest axis is this small beside its longest.
+const singular_ratio = 1e-12
+
+pub fn identity(size: Size) -> Matrix {
+  List.filled_by(size, row => List.filled_by(size, column => if row == column { 1.0 } else { 0.0 }))
+}
+
+pub fn transposed(rows: [List<F64>]) -> Matrix {
+  first = rows.first() else return []
+  List.filled_by(first.size, column => rows.map(row => row[column]))
+}
+
+// It doesn't square the values, which could overflow or underflow.
+pub fn length(vector: [F64]) -> F64 {
+  var total = 0.0
+  for value in vector { total = total.hypot(value) }
+  total
+}
+
+// Returns the largest magnitude among the values, or 0 if there are none.
+pub fn peak(values: [F64]) -> F64 {
+  var largest = 0.0
+  for value in values { largest = max(largest, value.abs()) }
+  largest
+}
+
+pub simd fn add_scaled(edit total: [F64], factor: F64, values: [F64]) {
+  require total.size == values.size
+
+  for at in 0..total.size { total[at] += factor * values[at] }
+}
+
+// Returns the sum of the rows, each multiplied by its factor.
+pub fn blend(factors: [F64], rows: [List<F64>]) -> List<F64> {
+  require factors.size == rows.size
+
+  first = rows.first() else return []
+  var total = List.filled(first.size, 0.0)
+  for at, row in rows { add_scaled(edit total, factors[at], row) }
+  total
+}
+
+pub fn product(left: [List<F64>], right: [List<F64>]) -> Matrix {
+  left.map(factors => blend(factors, right))
+}
+
+// A matrix's singular value decomposition, in no particular order. The rotation times the matrix
+// gives these rows, which are perpendicular to each other.
+pub data Axes { rotation: Matrix, rows: Matrix }
+
+// Uses the one-sided Jacobi method, which turns pairs of rows until all are perpendicular.
+pub fn axes(take rows: Matrix) -> Axes {
+  var turned = rows, rotation = identity(turned.size)
+  for _ in 0..max_sweeps {
+    var has_turned = false
+    for second in 1..turned.size {
+      for first in 0..second {
+        (cosine, sine) = squaring_turn(turned[first], turned[second]) else continue
+        turned.edit_two(first, second, (edit a, edit b) => turn(edit a, edit b, cosine, sine))
+        rotation.edit_two(first, second, (edit a, edit b) => turn(edit a, edit b, cosine, sine))
+        has_turned = true
+      }
+    }
+
+    if not has_turned { break }
+  }
+
+  Axes { rotation, rows: turned }
+}
+
+// Returns the cosine and sine of the smallest turn that makes two rows perpendicular, or none if
+// they already are.
+fn squaring_turn(a: [F64], b: [F64]) -> (F64, F64)? {
+  (a_squared, b_squared, overlap) = (math.dot(a, a), math.dot(b, b), math.dot(a, b))
+  if overlap.abs() <= perpendicular_cosine * a_squared.sqrt() * b_squared.sqrt() { return none }
+
+  ratio = (b_squared - a_squared) / (2.0 * overlap)
+  tangent = (1.0 / (ratio.abs() + ratio.hypot(1.0))).copysign(ratio)
+  cosine = 1.0 / tangent.hypot(1.0)
+  (cosine, cosine * tangent)
+}
+
+simd fn turn(edit a: [F64], edit b: [F64], cosine: F64, sine: F64) {
+  require a.size == b.size
+
+  for at in 0..a.size {
+    (a[at], b[at]) = (cosine * a[at] - sine * b[at], sine * a[at] + cosine * b[at])
+  }
+}
+
+// Returns the matrix with perpendicular rows of length 1 that's closest to a square one. A singular
+// matrix has no single closest one, and gives none.
+pub fn nearest_rotation(take square: Matrix) -> Matrix? {
+  Axes { rotation, rows } = axes(square)
+  shortest_allowed = singular_ratio * peak(rows.map(row => length(row)))
+  var units = Matrix()
+  for row in rows {
+    size = length(row)
+    if size <= shortest_allowed { return none }
+    units.push(row.map(value => value / size))
+  }
+
+  product(transposed(rotation), units)
+}
