@@ -32,3 +32,19 @@ pub fn are_perpendicular(rows: Rows, square: F64) -> Bool {
 pub fn bell_shaped(edit rng: random.Rng, rows: Size, columns: Size) -> Rows {
   List.filled_by(rows, _ => List.filled_by(columns, _ => rng.normal()))
 }
+
+// Returns a channel for each row of the mixing matrix, which has a column for each signal.
+pub fn mix(mixing: Rows, signals: Rows) -> Rows {
+  mixing.map(weights => {
+    List.filled_by(signals[0].size, at => dot(weights, signals.map(signal => signal[at])))
+  })
+}
+
+pub fn mean(samples: [F64]) -> F64 { samples.sum() / F64(samples.size) }
+
+// Whether the signals are uncorrelated, with mean 0 and variance 1.
+pub fn are_white(signals: Rows) -> Bool {
+  signals.is_empty()
+    or (are_perpendicular(signals, F64(signals[0].size))
+      and signals.all(signal => mean(signal).abs() < 1e-12))
+}

@@ -1,0 +1,105 @@
+// Removes the channels' correlations, and finds how many of them are independent.
+//
+// It works on the samples themselves, by Gram-Schmidt with pivoting. A covariance matrix would
+// square them, and lose half of the digits that tell a faint source from a rounding error.
+
+import math
+import ./matrix { Matrix }
+
+// A channel that was computed from others is off by a few steps in its last digit. What varies by
+// no more than this many such steps isn't a signal.
+const rounding_steps = 16.0
+
+// The channels, as their means plus a weighted sum of signals that are uncorrelated, with mean 0
+// and variance 1.
+pub data Whitened {
+  means: List<F64>,
+  signals: Matrix,
+
+  // A row for each signal, with its weight in each channel.
+  weights: Matrix,
+
+  // For each channel, the root mean square of the part that the signals leave out.
+  discarded: List<F64>,
+}
+
+// The part of a channel that no signal explains yet. It's divided by 2^exponent, so that its
+// squares neither overflow nor underflow, whatever the channel's units.
+type Residual { samples: List<F64>, exponent: Int, mean: F64, floor: F64 }
+
+fn Residual.new(channel: [F64], noise_floor: F64) -> Residual {
+  peak = matrix.peak(channel)
+  (_, exponent) = peak.frexp()
+  var samples = channel.map(sample => sample.ldexp(-exponent))
+
+  // The second pass removes the first one's rounding error, which a large offset magnifies.
+  rough_mean = center(edit samples)
+  mean = rough_mean + center(edit samples)
+
+  step = (peak.nextafter(F64.infinity()) - peak).ldexp(-exponent)
+  floor = max(noise_floor * root_mean_square(samples), rounding_steps * step)
+  Residual { samples, exponent, mean, floor }
+}
+
+fn Residual.in_channel_units(self, value: F64) -> F64 { value.ldexp(@exponent) }
+
+fn Residual.times_floor(self) -> F64 { root_mean_square(@samples) / @floor }
+
+// Returns a signal for each independent channel. A channel is independent if the ones before it
+// leave more than `noise_floor` of its standard deviation unexplained. The channels have to be
+// finite, of one length, and not empty.
+pub fn whiten(channels: [List<F64>], noise_floor: F64) -> Whitened {
+  claim result.signals.size <= channels.size
+
+  var residuals = channels.map(channel => Residual(channel, noise_floor))
+  var signals = Matrix(), weights = Matrix()
+  for _ in channels {
+    clearest = residuals.max_by(residual => residual.times_floor()) else break
+    if clearest.times_floor() <= 1.0 { break }
+
+    signal = next_signal(clearest.samples, signals)
+    var row = List<F64>()
+    for edit residual in residuals {
+      weight = remove_signal(edit residual.samples, signal)
+      row.push(residual.in_channel_units(weight))
+    }
+
+    signals.push(signal)
+    weights.push(row)
+  }
+
+  Whitened {
+    means: residuals.map(residual => residual.in_channel_units(residual.mean)),
+    signals,
+    weights,
+    discarded: residuals.map(each => each.in_channel_units(root_mean_square(each.samples))),
+  }
+}
+
+// The mean and the earlier signals are removed once more, since scaling up a small residual also
+// scales up the traces of them that rounding left.
+fn next_signal(residual: [F64], earlier: [List<F64>]) -> List<F64> {
+  var samples = copy residual
+  _ = center(edit samples)
+  for signal in earlier { _ = remove_signal(edit samples, signal) }
+  deviation = root_mean_square(samples)
+  samples.map(sample => sample / deviation)
+}
+
+// Subtracts the multiple of a signal of variance 1 that fits the samples best, and returns it.
+fn remove_signal(edit samples: [F64], signal: [F64]) -> F64 {
+  weight = math.dot(samples, signal) / F64(samples.size)
+  matrix.add_scaled(edit samples, -weight, signal)
+  weight
+}
+
+// Subtracts the mean, and returns it.
+fn center(edit samples: [F64]) -> F64 {
+  mean = math.sum(samples) / F64(samples.size)
+  for edit sample in samples { sample -= mean }
+  mean
+}
+
+fn root_mean_square(samples: [F64]) -> F64 {
+  (math.dot(samples, samples) / F64(samples.size)).sqrt()
+}

@@ -1,0 +1,64 @@
+import random
+import ./helpers { Rows, are_near, are_white, bell_shaped, mix, rows_are_near }
+
+type Count = Int where 1 <= it <= 6
+
+fn rank(channels: Rows) -> Int { whiten(channels, 1e-6).signals.size }
+
+fn rebuilt(whitened: Whitened) -> Rows {
+  parts = mix(matrix.transposed(whitened.weights), whitened.signals)
+  List.filled_by(parts.size, channel => parts[channel].map(part => part + whitened.means[channel]))
+}
+
+test "a channel is its mean plus its deviation times a signal" {
+  whitened = whiten([[7.0, 3.0, 7.0, 3.0]], 1e-6)
+  expect whitened.means == [5.0] and whitened.weights == [[2.0]] and whitened.discarded == [0.0]
+  expect whitened.signals == [[1.0, -1.0, 1.0, -1.0]]
+}
+
+test "the signals are white, and rebuild the channels" (seed: u32, sources: Count, sensors: Count) {
+  var rng = random.new(seed)
+  channels = mix(bell_shaped(edit rng, sensors, sources), bell_shaped(edit rng, sources, 40))
+  whitened = whiten(channels, 1e-9)
+  expect whitened.signals.size == min(sources, sensors)
+  expect are_white(whitened.signals)
+  expect rows_are_near(rebuilt(whitened), channels, 1e-12)
+}
+
+test "a copied, summed or flat channel adds no signal" {
+  (a, b) = ([0.1, 0.7, -0.3, 0.2, 0.9], [0.5, -0.1, 0.3, 0.8, 0.6])
+  both = List.filled_by(5, at => a[at] + b[at] + 1000.0)
+  expect rank([a, a]) == 1
+  expect rank([a, b, both]) == 2
+  expect rank([[0.1; 5], a, [0.0; 5]]) == 1
+}
+
+test "centered samples span one direction fewer than there are of them" (seed: u32, size: Count) {
+  var rng = random.new(seed)
+  expect rank(bell_shaped(edit rng, 8, size)) == size - 1
+}
+
+test "rounding in the last digit isn't a signal" {
+  var rng = random.new(1)
+  wave = bell_shaped(edit rng, 1, 50)[0]
+  expect rank([[0.3, 0.1 + 0.2, 0.3, 0.1 + 0.2]]) == 0
+  expect rank([wave.map(sample => sample + 1e12), wave]) == 1
+  expect rank([wave.map(sample => sample * 1e-320), wave]) == 1
+}
+
+test "a channel's units don't decide whether it counts" {
+  var rng = random.new(2)
+  scale = each(1e-300, 1e-12, 1e12, 1e299)
+  whitened = whiten(mix([[1.0, 0.5], [scale, -scale]], bell_shaped(edit rng, 2, 50)), 1e-6)
+  expect whitened.signals.size == 2 and are_white(whitened.signals)
+}
+
+test "a faint difference counts only above the noise floor, and is reported below it" {
+  signals: Rows = [[1.0, -1.0, 1.0, -1.0], [1.0, 1.0, -1.0, -1.0]]
+  channels = mix([[1.0, 0.0], [1.0, 1e-7]], signals)
+  kept = whiten(channels, 0.9e-7)
+  expect kept.signals.size == 2 and are_white(kept.signals)
+
+  dropped = whiten(channels, 1.1e-7)
+  expect dropped.signals.size == 1 and are_near(dropped.discarded.sorted(), [0.0, 1e-7], 1e-14)
+}
