@@ -48,3 +48,8 @@ pub fn are_white(signals: Rows) -> Bool {
     or (are_perpendicular(signals, F64(signals[0].size))
       and signals.all(signal => mean(signal).abs() < 1e-12))
 }
+
+// The root mean square of the difference between two signals.
+pub fn distance(a: [F64], b: [F64]) -> F64 {
+  mean(List.filled_by(a.size, at => (a[at] - b[at]).powi(2))).sqrt()
+}

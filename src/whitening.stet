@@ -76,6 +76,26 @@ pub fn whiten(channels: [List<F64>], noise_floor: F64) -> Whitened {
   }
 }
 
+// Keeps the `count` directions that hold most of the channels' variance, which are their principal
+// components, and counts the others as discarded.
+pub fn Whitened.keep_strongest(edit self, count: Size) {
+  claim @signals.size == min(count, old @signals.size)
+
+  if @signals.size <= count { return }
+
+  // The weights are scaled to at most 1, since finding their axes squares them.
+  (_, exponent) = matrix.peak(@weights.map(row => matrix.peak(row))).frexp()
+  axes = matrix.axes(@weights.map(row => row.map(weight => weight.ldexp(-exponent))))
+  directions = axes.rotation.sorted_by(row => -matrix.length(matrix.blend(row, @weights)))
+
+  for dropped in matrix.product(directions[count..], @weights) {
+    for channel, weight in dropped { @discarded[channel] = @discarded[channel].hypot(weight) }
+  }
+
+  @signals = matrix.product(directions[..count], @signals)
+  @weights = matrix.product(directions[..count], @weights)
+}
+
 // The mean and the earlier signals are removed once more, since scaling up a small residual also
 // scales up the traces of them that rounding left.
 fn next_signal(residual: [F64], earlier: [List<F64>]) -> List<F64> {

@@ -1,5 +1,5 @@
 import random
-import ./helpers { Rows, are_near, are_white, bell_shaped, mix, rows_are_near }
+import ./helpers { Rows, are_near, are_white, bell_shaped, distance, mix, rows_are_near }
 
 type Count = Int where 1 <= it <= 6
 
@@ -61,4 +61,26 @@ test "a faint difference counts only above the noise floor, and is reported belo
 
   dropped = whiten(channels, 1.1e-7)
   expect dropped.signals.size == 1 and are_near(dropped.discarded.sorted(), [0.0, 1e-7], 1e-14)
+}
+
+test "the weakest direction is the one that's dropped" {
+  scale = each(1.0, 1e-200, 1e200)
+  signals: Rows = [[scale, -scale, scale, -scale], [scale, scale, -scale, -scale]]
+
+  // The first signal is along (3, 4) with strength 1, and the second along (4, -3) with strength 5.
+  var whitened = whiten(mix([[0.6, 4.0], [0.8, -3.0]], signals), 1e-6)
+  whitened.keep_strongest(1)
+  expect rows_are_near(rebuilt(whitened), mix([[0.0, 4.0], [0.0, -3.0]], signals), 1e-12 * scale)
+  expect are_near(whitened.discarded, [0.6 * scale, 0.8 * scale], 1e-12 * scale)
+}
+
+test "what's reported as discarded is what's missing" (seed: u32, sensors: Count, kept: Count) {
+  var rng = random.new(seed)
+  channels = mix(bell_shaped(edit rng, sensors, 6), bell_shaped(edit rng, 6, 40))
+  var whitened = whiten(channels, each(1e-6, 0.5))
+  whitened.keep_strongest(kept)
+  expect whitened.signals.size <= kept and are_white(whitened.signals)
+  for at, channel in rebuilt(whitened) {
+    expect whitened.discarded[at].is_near(distance(channel, channels[at]), 1e-12)
+  }
 }
