@@ -53,3 +53,24 @@ pub fn are_white(signals: Rows) -> Bool {
 pub fn distance(a: [F64], b: [F64]) -> F64 {
   mean(List.filled_by(a.size, at => (a[at] - b[at]).powi(2))).sqrt()
 }
+
+pub fn correlation(a: [F64], b: [F64]) -> F64 {
+  (a_mean, b_mean) = (mean(a), mean(b))
+  (x, y) = (a.map(sample => sample - a_mean), b.map(sample => sample - b_mean))
+  dot(x, y) / (dot(x, x) * dot(y, y)).sqrt()
+}
+
+// Whether one of the signals is the wanted one, apart from its offset, scale and sign.
+pub fn has_signal(signals: Rows, wanted: [F64], min_correlation: F64) -> Bool {
+  signals.any(signal => correlation(signal, wanted).abs() >= min_correlation)
+}
+
+// A sine wave, a sawtooth and random knocks. The first two are flatter than a bell, and the last is
+// more peaked.
+pub fn machines(edit rng: random.Rng, size: Size) -> Rows {
+  [
+    List.filled_by(size, at => (0.31 * F64(at)).sin()),
+    List.filled_by(size, at => F64(at % 37) / 18.0 - 1.0),
+    List.filled_by(size, _ => rng.normal().powi(3) / 4.0),
+  ]
+}
