@@ -1,0 +1,104 @@
+import ./src/helpers { Rows, are_near, are_white, bell_shaped, correlation, machines, mix }
+
+// Each row is a sensor. The machines' variances are about 1/2, 1/3 and 1.
+const mixing: Rows = [[6.0, 2.0, -0.3], [-3.0, 3.0, 0.5], [2.0, -1.0, 0.8]]
+
+fn separated(channels: Rows, options: Options = Options {}, seed: Int = 1) -> Separation {
+  var rng = random.new(seed)
+  separate(channels, edit rng, options)
+}
+
+fn true_sources(size: Size = 1000) -> Rows {
+  var rng = random.new(7)
+  machines(edit rng, size)
+}
+
+fn Separation.signals(self) -> Rows { @sources.map(source => source.signal) }
+
+test "three machines are recovered from three sensors, and all are reliable" (seed: u16) {
+  truth = true_sources()
+  separation = separated(mix(mixing, truth), seed: seed)
+  expect separation.sources.size == 3 and are_white(separation.signals())
+  expect truth.all(signal => helpers.has_signal(separation.signals(), signal, 0.995))
+  for source in separation.sources {
+    expect source.is_reliable and source.recurrences == 10 and source.stability() > 0.9999
+  }
+}
+
+test "more sensors than sources give no more sources" {
+  sensors = mixing + [[1.0, 1.0, 1.0], [0.0, 0.0, 0.0], mixing[0]]
+  separation = separated(mix(sensors, true_sources()), Options { max_sources: each(none, 3, 5) })
+  expect separation.independent_channels == 3 and separation.sources.size == 3
+}
+
+test "max_sources drops the sensors' own noise" {
+  var rng = random.new(3)
+  truth = true_sources()
+  sensors: Rows = [
+    mixing[0] + [0.01, 0.0],
+    mixing[1] + [0.0, 0.0],
+    mixing[2] + [0.0, 0.0],
+    [1.0, 1.0, 1.0, 0.0, 0.0],
+    [0.0, 0.0, 0.0, 0.0, 0.01],  // This sensor is dead.
+  ]
+
+  channels = mix(sensors, truth + bell_shaped(edit rng, 2, 1000))
+  separation = separated(channels, Options { max_sources: 3 })
+  expect separation.independent_channels == 5 and separation.sources.size == 3
+  expect truth.all(signal => helpers.has_signal(separation.signals(), signal, 0.995))
+  expect separation.discarded[4].is_near(0.01, 0.001)
+}
+
+test "channels that never vary have no sources" {
+  separation = separated(each<Rows>([[2.0, 2.0, 2.0], [0.0, 0.0, 0.0]], [[2.0], [0.0]]))
+  expect separation.sources.is_empty() and separation.means == [2.0, 0.0]
+}
+
+// A chance pattern in the noise can recur too, so not all of the noise is unreliable.
+test "among channels of noise, the machines are reliable and most of the noise isn't" {
+  var rng = random.new(5)
+  truth = true_sources()
+  channels = mix(bell_shaped(edit rng, 11, 11), truth + bell_shaped(edit rng, 8, 1000))
+  reliable = separated(channels).sources.filter(source => source.is_reliable)
+  expect reliable.size == 5
+  expect truth.all(signal => reliable.any(found => correlation(found.signal, signal).abs() > 0.97))
+}
+
+test "restarts that are cut short make nothing reliable" {
+  separation = separated(mix(mixing, true_sources()), Options { max_iterations: 1 })
+  expect separation.sources.size == 3
+  expect separation.sources.all(source => not source.is_reliable)
+}
+
+test "one restart makes nothing reliable, unless the caller says that one is enough" {
+  channels = mix(mixing, true_sources())
+  expect separated(channels, Options { restarts: 1 }).sources.all(each => not each.is_reliable)
+  expect separated(channels, Options { restarts: 1, required_restarts: 1 }).sources
+    .all(each => each.is_reliable)
+}
+
+expect [1, 2, 3, 5, 10, 11].map(restarts => Options { restarts }.required_recurrences())
+  == [2, 2, 3, 4, 8, 9]
+
+test "the same random numbers give the same answer" {
+  channels = mix(mixing, true_sources(200))
+  expect separated(channels) == separated(channels)
+}
+
+test "bad input is refused with its place" {
+  expect separated([]) fails :no_samples
+  expect separated([[], []]) fails :no_samples
+  expect separated([[], [1.0]]) fails :uneven_channel(1)
+  expect separated([[1.0, 2.0], [1.0, 2.0], [1.0]]) fails :uneven_channel(2)
+  expect separated([[1.0, 2.0]], Options { required_restarts: 11 }) fails :too_few_restarts
+
+  bad = each(F64.nan(), F64.infinity(), -F64.infinity(), 1.1e300)
+  expect separated([[1.0, 2.0, 3.0], [1.0, 2.0, bad]]) fails :bad_sample(1, 2)
+}
+
+test "a refusal says what's wrong" {
+  expect "{InputError.no_samples}" == "there are no samples to separate"
+  expect "{InputError.uneven_channel(2)}" == "channel 2 isn't as long as channel 0"
+  expect "{InputError.bad_sample(1, 2)}" == "sample 2 of channel 1 isn't a number within ±1e+300"
+  expect "{InputError.too_few_restarts}" == "required_restarts is more than restarts"
+}
