@@ -66,7 +66,7 @@ pub data Source {
   // It has mean 0 and variance 1.
   signal: List<F64>,
 
-  // How much of the signal is in each channel, in that channel's units.
+  // How much of the signal is in each channel, in that channel's units. The largest is positive.
   weights: List<F64>,
 
   // For each restart, the correlation between this source and the closest output that settled.
@@ -84,6 +84,7 @@ pub fn Source.strength(self) -> F64 { matrix.length(@weights) }
 pub fn Source.stability(self) -> F64 { math.sum(@matches) / F64(@matches.size) }
 
 pub type Separation {
+  // The strongest comes first.
   pub readonly sources: List<Source>,
   pub readonly independent_channels: Size,
   pub readonly means: List<F64>,
@@ -116,7 +117,8 @@ pub fn separate(
   })
 
   typical = restarts[stability.most_typical(restarts, options.min_correlation)]
-  sources = typical.map(output => rated_source(output.direction, whitened, restarts, options))
+  var sources = typical.map(output => rated_source(output.direction, whitened, restarts, options))
+  sources.sort_with((a, b) => a.strength() > b.strength())
   Separation { sources, independent_channels, means: whitened.means, discarded: whitened.discarded }
 }
 
@@ -141,13 +143,30 @@ fn rated_source(
 ) -> Source {
   matches = stability.matches(direction, restarts)
   recurrences = stability.recurrences(matches, options.min_correlation)
+  var signal = matrix.blend(direction, whitened.signals)
+  var weights = matrix.blend(direction, whitened.weights)
+  if leans_negative(weights) {
+    signal = signal.map(sample => -sample)
+    weights = weights.map(weight => -weight)
+  }
+
   Source {
-    signal: matrix.blend(direction, whitened.signals),
-    weights: matrix.blend(direction, whitened.weights),
+    signal,
+    weights,
     matches,
     recurrences,
     is_reliable: recurrences >= options.required_recurrences(),
   }
+}
+
+// Whether the weight of largest magnitude is negative. Of several as large, the first one decides.
+fn leans_negative(weights: [F64]) -> Bool {
+  var largest = 0.0
+  for weight in weights {
+    if weight.abs() > largest.abs() { largest = weight }
+  }
+
+  largest < 0.0
 }
 
 fn Options.required_recurrences(self) -> Int {

@@ -25,6 +25,33 @@ test "three machines are recovered from three sensors, and all are reliable" (se
   }
 }
 
+test "the sources come strongest first, with their largest weight positive" (seed: u16) {
+  truth = true_sources()
+
+  // Turning every channel over turns the signals over, and leaves the weights as they were.
+  sign = each(1.0, -1.0)
+  channels = mix(mixing, truth).map(channel => channel.map(sample => sign * sample))
+  for at, source in separated(channels, Options { restarts: 3 }, seed).sources {
+    expect sign * correlation(source.signal, truth[at]) > 0.995
+
+    deviation = helpers.distance(truth[at], List.filled(1000, helpers.mean(truth[at])))
+    expect are_near(source.weights, mixing.map(sensor => sensor[at] * deviation), 0.2)
+  }
+}
+
+test "other random numbers give the same sources, in the same order" (seed: u16) {
+  channels = mix(mixing, true_sources(300))
+  (first, second) = (separated(channels), separated(channels, seed: seed))
+  expect helpers.rows_are_near(first.signals(), second.signals(), 1e-4)
+}
+
+test "of two weights that are equally large, the first is positive" {
+  sign = each(1.0, -1.0)
+  separation = separated([[sign, -sign], [-sign, sign]], seed: each(0..4))
+  expect separation.sources.map(source => source.weights) == [[1.0, -1.0]]
+  expect separation.signals() == [[sign, -sign]]
+}
+
 test "more sensors than sources give no more sources" {
   sensors = mixing + [[1.0, 1.0, 1.0], [0.0, 0.0, 0.0], mixing[0]]
   separation = separated(mix(sensors, true_sources()), Options { max_sources: each(none, 3, 5) })
