@@ -91,6 +91,33 @@ pub type Separation {
 
   // For each channel, the root mean square of the part that wasn't retained.
   pub readonly discarded: List<F64>,
+  pub readonly sample_count: Size,
+}
+
+pub data NoSuchSource { index: Int }
+
+NoSuchSource is Shown {
+  fn text(self) -> Text { "there's no source {@index}" }
+}
+
+// Rebuilds the channels from all of the sources but those at these indexes. With no indexes, it
+// gives the retained data, which is the original channels less what was discarded.
+pub fn Separation.without(self, unwanted: [Int]) -> List<List<F64>> fails NoSuchSource {
+  for index in unwanted {
+    if not (0 <= index < @sources.size) { fail NoSuchSource { index } }
+  }
+
+  List.filled_by(@means.size, channel => {
+    var samples = List.filled(@sample_count, 0.0)
+    for index, source in @sources {
+      if unwanted.has(index) { continue }
+      matrix.add_scaled(edit samples, source.weights[channel], source.signal)
+    }
+
+    // The mean comes last, so that a large one rounds each sample only once.
+    for edit sample in samples { sample += @means[channel] }
+    samples
+  })
 }
 
 // Each channel is one sensor's samples, taken at the same times as the others'. The same channels
@@ -119,7 +146,13 @@ pub fn separate(
   typical = restarts[stability.most_typical(restarts, options.min_correlation)]
   var sources = typical.map(output => rated_source(output.direction, whitened, restarts, options))
   sources.sort_with((a, b) => a.strength() > b.strength())
-  Separation { sources, independent_channels, means: whitened.means, discarded: whitened.discarded }
+  Separation {
+    sources,
+    independent_channels,
+    means: whitened.means,
+    discarded: whitened.discarded,
+    sample_count: channels[0].size,
+  }
 }
 
 fn check_channels(channels: [List<F64>]) fails InputError {

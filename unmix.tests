@@ -1,4 +1,6 @@
-import ./src/helpers { Rows, are_near, are_white, bell_shaped, correlation, machines, mix }
+import ./src/helpers {
+  Rows, are_near, are_white, bell_shaped, correlation, distance, machines, mix, rows_are_near,
+}
 
 // Each row is a sensor. The machines' variances are about 1/2, 1/3 and 1.
 const mixing: Rows = [[6.0, 2.0, -0.3], [-3.0, 3.0, 0.5], [2.0, -1.0, 0.8]]
@@ -11,6 +13,10 @@ fn separated(channels: Rows, options: Options = Options {}, seed: Int = 1) -> Se
 fn true_sources(size: Size = 1000) -> Rows {
   var rng = random.new(7)
   machines(edit rng, size)
+}
+
+fn with_offsets(channels: Rows) -> Rows {
+  List.filled_by(channels.size, at => channels[at].map(sample => sample + 10.0 * F64(at) - 5.0))
 }
 
 fn Separation.signals(self) -> Rows { @sources.map(source => source.signal) }
@@ -34,7 +40,7 @@ test "the sources come strongest first, with their largest weight positive" (see
   for at, source in separated(channels, Options { restarts: 3 }, seed).sources {
     expect sign * correlation(source.signal, truth[at]) > 0.995
 
-    deviation = helpers.distance(truth[at], List.filled(1000, helpers.mean(truth[at])))
+    deviation = distance(truth[at], List.filled(1000, helpers.mean(truth[at])))
     expect are_near(source.weights, mixing.map(sensor => sensor[at] * deviation), 0.2)
   }
 }
@@ -42,7 +48,7 @@ test "the sources come strongest first, with their largest weight positive" (see
 test "other random numbers give the same sources, in the same order" (seed: u16) {
   channels = mix(mixing, true_sources(300))
   (first, second) = (separated(channels), separated(channels, seed: seed))
-  expect helpers.rows_are_near(first.signals(), second.signals(), 1e-4)
+  expect rows_are_near(first.signals(), second.signals(), 1e-4)
 }
 
 test "of two weights that are equally large, the first is positive" {
@@ -112,6 +118,51 @@ test "the same random numbers give the same answer" {
   expect separated(channels) == separated(channels)
 }
 
+test "keeping every source gives the channels back" {
+  channels = with_offsets(mix(mixing + [[1.0, 1.0, 1.0], [0.0, 0.0, 0.0]], true_sources()))
+  options = Options { max_iterations: each(1, 200) }
+  expect rows_are_near(separated(channels, options).without([]), channels, 1e-12)
+}
+
+test "leaving sources out gives what the sensors would have heard without them" {
+  truth = true_sources(4000)
+  separation = separated(with_offsets(mix(mixing, truth)), Options { restarts: 3 })
+  unwanted = each<List<Int>>([0], [1], [2], [2, 0], [1, 1])
+
+  // Nothing tells a source's mean from a sensor's offset, so the mean stays.
+  quieted = List.filled_by(3, at => {
+    if unwanted.has(at) { List.filled(4000, helpers.mean(truth[at])) } else { truth[at] }
+  })
+
+  cleaned = separation.without(unwanted)
+  for at, expected in with_offsets(mix(mixing, quieted)) {
+    expect distance(cleaned[at], expected) < 0.08
+  }
+}
+
+test "leaving a source out removes all of it, and nothing else" {
+  channels = with_offsets(mix(mixing, true_sources(200)))
+  separation = separated(channels)
+  index = each(0..3)
+  source = separation.sources[index]
+  for at, cleaned in separation.without([index]) {
+    expect correlation(cleaned, source.signal).abs() < 1e-12
+
+    restored = List.filled_by(200, time => cleaned[time] + source.weights[at] * source.signal[time])
+    expect are_near(restored, channels[at], 1e-12)
+  }
+}
+
+test "leaving every source out leaves the means" {
+  expect separated([[1.0, 3.0], [5.0, 5.0]]).without([0]) == [[2.0, 2.0], [5.0, 5.0]]
+  expect separated([[5.0, 5.0]]).without([]) == [[5.0, 5.0]]
+}
+
+test "a source that doesn't exist can't be left out" {
+  index = each(-1, 1)
+  expect separated([[1.0, 3.0]]).without([0, index]) fails NoSuchSource { index }
+}
+
 test "bad input is refused with its place" {
   expect separated([]) fails :no_samples
   expect separated([[], []]) fails :no_samples
@@ -127,5 +178,6 @@ test "a refusal says what's wrong" {
   expect "{InputError.no_samples}" == "there are no samples to separate"
   expect "{InputError.uneven_channel(2)}" == "channel 2 isn't as long as channel 0"
   expect "{InputError.bad_sample(1, 2)}" == "sample 2 of channel 1 isn't a number within ±1e+300"
+  expect "{NoSuchSource { index: 3 }}" == "there's no source 3"
   expect "{InputError.too_few_restarts}" == "required_restarts is more than restarts"
 }
