@@ -1,0 +1,106 @@
+// Checks the rules in NOTES.md from outside the package, on inputs that are meant to be awkward.
+
+import random
+import unmix { Options, Separation }
+import ../src/helpers { Rows, are_white, bell_shaped, distance, mix }
+
+type Few = Int where 1 <= it <= 5
+type Length = Int where 1 <= it <= 24
+type Sample = F64 where -1e300 <= it <= 1e300
+type Level = Int where -1 <= it <= 1
+
+data Settings {
+  seed: u32,
+  restarts: Few,
+  required_restarts: Few,
+  min_correlation: unmix.MinCorrelation,
+  max_sources: Few?,
+  noise_floor: unmix.NoiseFloor,
+  max_iterations: Length,
+}
+
+fn peak(values: [F64]) -> F64 { values.map(value => value.abs()).max() else 0.0 }
+
+// Separates the channels, checks every rule, and returns how many are independent.
+fn check_rules(channels: Rows, settings: Settings) -> Int {
+  var rng = random.new(settings.seed)
+  options = Options {
+    restarts: settings.restarts,
+    required_restarts: min(settings.required_restarts, settings.restarts),
+    min_correlation: settings.min_correlation,
+    max_sources: settings.max_sources,
+    noise_floor: settings.noise_floor,
+    max_iterations: settings.max_iterations,
+  }
+
+  separation = unmix.separate(channels, edit rng, options)
+  expect separation.independent_channels <= min(channels.size, channels[0].size - 1)
+  expect are_white(separation.sources.map(source => source.signal))
+  for source in separation.sources {
+    expect source.weights.has(peak(source.weights))
+    expect source.matches.all(correlation => 0.0 <= correlation <= 1.0)
+    expect source.strength().is_finite() and 0.0 <= source.stability() <= 1.0
+  }
+
+  expect separation.sources.map(source => -source.strength()).is_sorted()
+  check_rebuilding(channels, separation, options)
+  separation.independent_channels
+}
+
+fn check_rebuilding(channels: Rows, separation: Separation, options: Options) {
+  for index, _ in separation.sources {
+    expect separation.without([index]).all(samples => samples.all(sample => sample.is_finite()))
+  }
+
+  for at, rebuilt in separation.without([]) {
+    // Samples are compared as fractions of their channel's peak, so that they can be squared.
+    unit = max(peak(channels[at]), F64.smallest_normal())
+    original = channels[at].map(sample => sample / unit)
+    missing = distance(rebuilt.map(sample => sample / unit), original)
+    expect missing.is_near(separation.discarded[at] / unit, 1e-12)
+    if separation.sources.size == separation.independent_channels {
+      deviation = distance(original, List.filled(original.size, helpers.mean(original)))
+      expect missing <= options.noise_floor * deviation + 1e-12
+    }
+  }
+}
+
+test "any numbers" (first: [Sample; 3], rest: List<[Sample; 3]>, settings: Settings) {
+  rows = [first] + rest
+  channels = List.filled_by(3, channel => rows.map(row => F64(row[channel])))
+  _ = check_rules(channels, settings)
+}
+
+// So few values make for ties, exact symmetries and channels that depend on each other.
+test "channels of -1, 0 and 1" (levels: [[Level; 5]; 4], settings: Settings) {
+  independent = check_rules(levels.map(row => row.map(level => F64(level))), settings)
+  rank = exact_rank(levels.map(row => row.map(level => level - row[0])))
+  expect independent <= rank
+  if settings.noise_floor <= 0.001 { expect independent == rank }
+}
+
+test "mixtures in any units" (sources: Few, sensors: Few, length: Length, settings: Settings) {
+  var rng = random.new(settings.seed)
+  mixed = mix(bell_shaped(edit rng, sensors, sources), bell_shaped(edit rng, sources, length))
+  channels = mixed.map(samples => {
+    scale = [1e-315, 1e-200, 1e-6, 1.0, 1e200, 1e285][rng.below(6)]
+    offset = [0.0, 1.0, 1e6, 1e13][rng.below(4)]
+    samples.map(sample => (sample + offset) * scale)
+  })
+
+  expect check_rules(channels, settings) <= sources
+}
+
+// Gaussian elimination in whole numbers, so nothing is rounded.
+fn exact_rank(take rows: List<List<Int>>) -> Int {
+  var left = rows, rank = 0
+  while left.pop() is some(pivot) {
+    column = pivot.find_where(value => value != 0) else continue
+    rank += 1
+    left = left.map(row => {
+      List.filled_by(row.size, at => row[at] * pivot[column] - pivot[at] * row[column])
+    })
+  }
+
+  rank
+}
