@@ -83,6 +83,12 @@ pub fn Source.strength(self) -> F64 { matrix.length(@weights) }
 // The mean of the matches, which is 1 if every restart found exactly this source.
 pub fn Source.stability(self) -> F64 { math.sum(@matches) / F64(@matches.size) }
 
+// How many standard errors the signal is from bell-shaped noise, if its samples are independent.
+// Every restart sees the same samples, so a chance pattern in noise can recur, and this tells it
+// from a real source. Noise seldom scores over twice the square root of the number of sources,
+// while a real source's score grows with its length.
+pub fn Source.non_gaussianity(self) -> F64 { fast_ica.non_gaussianity(@signal) }
+
 pub type Separation {
   // The strongest comes first.
   pub readonly sources: List<Source>,

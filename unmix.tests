@@ -87,7 +87,7 @@ test "channels that never vary have no sources" {
   expect separation.sources.is_empty() and separation.means == [2.0, 0.0]
 }
 
-// A chance pattern in the noise can recur too, so not all of the noise is unreliable.
+// A chance pattern in the noise can recur too, and only its low non-Gaussianity gives it away.
 test "among channels of noise, the machines are reliable and most of the noise isn't" {
   var rng = random.new(5)
   truth = true_sources()
@@ -95,6 +95,10 @@ test "among channels of noise, the machines are reliable and most of the noise i
   reliable = separated(channels).sources.filter(source => source.is_reliable)
   expect reliable.size == 5
   expect truth.all(signal => reliable.any(found => correlation(found.signal, signal).abs() > 0.97))
+  for source in reliable {
+    is_machine = helpers.has_signal(truth, source.signal, 0.97)
+    expect (source.non_gaussianity() > 2.0 * F64(11).sqrt()) == is_machine
+  }
 }
 
 test "restarts that are cut short make nothing reliable" {

@@ -19,6 +19,11 @@ const phases = 4
 // Samples are taken this many at a time, so that they stay in the cache for all of the outputs.
 const block_size = 512
 
+// For bell-shaped samples of variance 1, the mean of log cosh, and the standard deviation of the
+// part of it that fixing their variance leaves to chance. Both come from numerical integration.
+const bell_contrast = 0.374567207491438
+const bell_contrast_deviation = 0.0795478911798416
+
 // An output's direction has length 1, and holds a factor for each white signal.
 pub data Output { direction: List<F64>, is_settled: Bool }
 
@@ -93,3 +98,13 @@ fn sum_over_samples(signals: [List<F64>], directions: Matrix) -> List<Sums> {
 fn distance(a: [F64], b: [F64]) -> F64 {
   math.sum_of_pairs(a, b, (x, y) => (x - y) * (x - y)).sqrt()
 }
+
+// Returns how many standard errors a white signal's contrast is from that of bell-shaped noise.
+pub fn non_gaussianity(signal: [F64]) -> F64 {
+  size = F64(signal.size)
+  contrast = math.sum_of(signal, sample => log_cosh(sample)) / size
+  (contrast - bell_contrast).abs() * size.sqrt() / bell_contrast_deviation
+}
+
+// cosh itself would overflow on a lone spike in a long recording.
+fn log_cosh(x: F64) -> F64 { x.abs() + (((-2.0 * x.abs()).exp() + 1.0) / 2.0).ln() }

@@ -58,3 +58,15 @@ test "an output that's stopped while it still turns hasn't settled" {
 }
 
 expect run([], [], 200).is_empty()
+expect log_cosh(-0.7).is_near(F64(0.7).cosh().ln(), 1e-15)
+expect log_cosh(1000.0).is_near(999.306852819, 1e-9)
+
+test "the non-Gaussianity of bell-shaped noise has a mean square of 1" {
+  var rng = random.new(4)
+  squares = List.filled_by(1000, _ => {
+    white = whitening.whiten(bell_shaped(edit rng, 1, 400), 1e-6).signals[0]
+    non_gaussianity(white).powi(2)
+  })
+
+  expect helpers.mean(squares).is_near(1.0, 0.15)
+}
