@@ -39,7 +39,8 @@ pub data Options {
   // unexplained.
   noise_floor: NoiseFloor = 1e-6,
 
-  // The most iterations in one restart.
+  // The most iterations in one restart. One that lands on a blend of two sources gets as many
+  // again.
   max_iterations: Positive = 200,
 }
 

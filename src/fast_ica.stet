@@ -5,7 +5,7 @@ import math
 import random
 import ./matrix { Matrix }
 
-// A restart ends early once no output wants to turn further than this, in radians.
+// The iterations end early once no output wants to turn further than this, in radians.
 const converged_turn = 1e-6
 
 // An output has settled if it ends up wanting to turn no further than this. It's looser than
@@ -34,6 +34,47 @@ pub fn random_start(size: Size, edit rng: random.Rng) -> Matrix {
 
 // Returns an output for each of the starting directions. They're still perpendicular.
 pub fn run(signals: [List<F64>], start: Matrix, max_iterations: Int) -> List<Output> {
+  outputs = iterate(signals, start, max_iterations)
+  better_start = split_even_blends(signals, outputs) else return outputs
+  iterate(signals, better_start, max_iterations)
+}
+
+// FastICA can settle on the sum and the difference of two sources, as it often does with machines
+// that switch on and off. This is the test for that by Tichavský, Koldovský and Oja (2006): it
+// turns each pair of settled outputs by 45 degrees, and keeps the turn if it makes them less like
+// noise. It returns none if no pair gains.
+fn split_even_blends(signals: [List<F64>], outputs: [Output]) -> Matrix? {
+  var directions = outputs.map(output => output.direction)
+  var blends = matrix.product(directions, signals)
+  var scores = blends.map(blend => non_gaussianity(blend))
+  var has_turned = false
+  for second in 1..outputs.size {
+    for first in 0..second {
+      if not (outputs[first].is_settled and outputs[second].is_settled) { continue }
+
+      (a, b) = turned_halfway(blends[first], blends[second])
+      (a_score, b_score) = (non_gaussianity(a), non_gaussianity(b))
+      if a_score.hypot(b_score) <= scores[first].hypot(scores[second]) { continue }
+
+      (blends[first], blends[second]) = (a, b)
+      (scores[first], scores[second]) = (a_score, b_score)
+      (directions[first], directions[second]) =
+        turned_halfway(directions[first], directions[second])
+      has_turned = true
+    }
+  }
+
+  if has_turned { directions } else { none }
+}
+
+fn turned_halfway(a: [F64], b: [F64]) -> (List<F64>, List<F64>) {
+  scale = F64(0.5).sqrt()
+  sum = List.filled_by(a.size, at => scale * (a[at] + b[at]))
+  difference = List.filled_by(a.size, at => scale * (a[at] - b[at]))
+  (sum, difference)
+}
+
+fn iterate(signals: [List<F64>], start: Matrix, max_iterations: Int) -> List<Output> {
   var directions = copy start, turns = List.filled(start.size, F64.infinity())
   for iteration in 0..max_iterations {
     phase = (F64(phases) * F64(iteration) / F64(max_iterations)).floor()

@@ -51,6 +51,20 @@ test "sources settle even among many channels of noise" {
   expect sources.all(source => has_signal(settled_signals(outputs, white), source, 0.97))
 }
 
+test "a restart escapes from the sum and difference of two machines that switch on and off" {
+  var rng = random.new(6)
+  sources =
+    [10, 13].map(period => List.filled_by(1300, at => if at % period < 3 { 1.0 } else { 0.0 }))
+  white = whitening.whiten(sources, 1e-6).signals
+  half = F64(0.5).sqrt()
+  start: Rows = [[half, half], [half, -half]]
+  trapped = settled_signals(iterate(white, start, 200), white)
+  expect trapped.size == 2 and not has_signal(trapped, sources[0], 0.9)
+
+  escaped = settled_signals(run(white, start, 200), white)
+  expect sources.all(source => has_signal(escaped, source, 0.999))
+}
+
 test "an output that's stopped while it still turns hasn't settled" {
   var rng = random.new(3)
   white = white_mixture(machines(edit rng, 1000), edit rng)
