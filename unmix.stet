@@ -110,6 +110,11 @@ NoSuchSource is Shown {
 // Rebuilds the channels from all of the sources but those at these indexes. With no indexes, it
 // gives the retained data, which is the original channels less what was discarded.
 pub fn Separation.without(self, unwanted: [Int]) -> List<List<F64>> fails NoSuchSource {
+  claim fails == unwanted.any(index => index < 0 or index >= @sources.size)
+  claim if succeeds {
+    result.size == @means.size and every samples in result { samples.size == @sample_count }
+  }
+
   for index in unwanted {
     if not (0 <= index < @sources.size) { fail NoSuchSource { index } }
   }
@@ -134,6 +139,28 @@ pub fn separate(
   edit rng: random.Rng,
   options: Options = Options {},
 ) -> Separation fails InputError {
+  claim succeeds
+    == (is_recording(channels) and (options.required_restarts else 1) <= options.restarts)
+  claim if succeeds {
+    result.independent_channels <= channels.size
+      and result.sources.size
+        == min(result.independent_channels, options.max_sources else channels.size)
+  }
+
+  claim if succeeds {
+    every source in result.sources { is_rated_fairly(source, options) }
+  }
+
+  claim if succeeds {
+    every source in result.sources { follows_sign_convention(source.weights) }
+  }
+
+  claim if succeeds {
+    every at in 1..result.sources.size {
+      not (result.sources[at].strength() > result.sources[at - 1].strength())
+    }
+  }
+
   check_channels(channels)
   if options.required_restarts is some(required) and required > options.restarts {
     fail :too_few_restarts
@@ -152,7 +179,7 @@ pub fn separate(
 
   typical = restarts[stability.most_typical(restarts, options.min_correlation)]
   var sources = typical.map(output => rated_source(output.direction, whitened, restarts, options))
-  sources.sort_with((a, b) => a.strength() > b.strength())
+  sources.sort_by(source => -source.strength())
   Separation {
     sources,
     independent_channels,
@@ -181,6 +208,9 @@ fn rated_source(
   restarts: [List<Output>],
   options: Options,
 ) -> Source {
+  claim follows_sign_convention(result.weights)
+  claim if restarts.size == options.restarts { is_rated_fairly(result, options) }
+
   matches = stability.matches(direction, restarts)
   recurrences = stability.recurrences(matches, options.min_correlation)
   var signal = matrix.blend(direction, whitened.signals)
@@ -201,8 +231,13 @@ fn rated_source(
 
 // Whether the weight of largest magnitude is negative. Of several as large, the first one decides.
 fn leans_negative(weights: [F64]) -> Bool {
+  claim follows_sign_convention(if result { weights.map(weight => -weight) } else { weights })
+
   var largest = 0.0
-  for weight in weights {
+  for at, weight in weights {
+    invariant largest == 0.0 or any i in 0..at { weights[i] == largest }
+    invariant every i in 0..at { not (weights[i].abs() > largest.abs()) }
+
     if weight.abs() > largest.abs() { largest = weight }
   }
 
@@ -211,4 +246,35 @@ fn leans_negative(weights: [F64]) -> Bool {
 
 fn Options.required_recurrences(self) -> Int {
   @required_restarts else max(2, @restarts - @restarts / 5)
+}
+
+// The claims above are written in terms of these definitions.
+
+spec fn is_recording(channels: [List<F64>]) -> Bool {
+  channels.size > 0 and every samples in channels {
+    samples.size > 0
+      and samples.size == channels[0].size
+      and every sample in samples { -1e300 <= sample <= 1e300 }
+  }
+}
+
+spec fn is_rated_fairly(source: Source, options: Options) -> Bool {
+  found = source.matches.count(correlation => correlation >= options.min_correlation)
+  is_enough = match options.required_restarts {
+    some(required) => found >= required
+    none => found >= 2 and 5 * found >= 4 * options.restarts
+  }
+
+  source.matches.size == options.restarts
+    and source.recurrences == found
+    and source.is_reliable == is_enough
+}
+
+// No negative weight is larger in magnitude than all of the positive ones.
+spec fn follows_sign_convention(weights: [F64]) -> Bool {
+  every weight in weights {
+    if weight < 0.0 {
+      any other in weights { other >= -weight }
+    }
+  }
 }

@@ -29,11 +29,15 @@ pub data Output { direction: List<F64>, is_settled: Bool }
 
 // Returns perpendicular directions that favor no orientation.
 pub fn random_start(size: Size, edit rng: random.Rng) -> Matrix {
+  claim result.size == size
+
   matrix.axes(List.filled_by(size, _ => List.filled_by(size, _ => rng.normal()))).rotation
 }
 
 // Returns an output for each of the starting directions. They're still perpendicular.
 pub fn run(signals: [List<F64>], start: Matrix, max_iterations: Int) -> List<Output> {
+  claim result.size == start.size
+
   outputs = iterate(signals, start, max_iterations)
   better_start = split_even_blends(signals, outputs) else return outputs
   iterate(signals, better_start, max_iterations)
@@ -44,6 +48,8 @@ pub fn run(signals: [List<F64>], start: Matrix, max_iterations: Int) -> List<Out
 // turns each pair of settled outputs by 45 degrees, and keeps the turn if it makes them less like
 // noise. It returns none if no pair gains.
 fn split_even_blends(signals: [List<F64>], outputs: [Output]) -> Matrix? {
+  claim if result is some(directions) { directions.size == outputs.size }
+
   var directions = outputs.map(output => output.direction)
   var blends = matrix.product(directions, signals)
   var scores = blends.map(blend => non_gaussianity(blend))
@@ -75,6 +81,8 @@ fn turned_halfway(a: [F64], b: [F64]) -> (List<F64>, List<F64>) {
 }
 
 fn iterate(signals: [List<F64>], start: Matrix, max_iterations: Int) -> List<Output> {
+  claim result.size == start.size
+
   var directions = copy start, turns = List.filled(start.size, F64.infinity())
   for iteration in 0..max_iterations {
     phase = (F64(phases) * F64(iteration) / F64(max_iterations)).floor()
@@ -95,7 +103,9 @@ fn iterate(signals: [List<F64>], start: Matrix, max_iterations: Int) -> List<Out
 // With a step of 1, this is FastICA's update, w = E[z g(w·z)] - E[g'(w·z)] w, with the sign that
 // keeps w pointing the same way. A shorter step scales down the part that's across w.
 fn moved(signals: [List<F64>], directions: Matrix, step: F64) -> Matrix {
-  var result = Matrix()
+  claim result.size == directions.size
+
+  var all = Matrix()
   for at, sums in sum_over_samples(signals, directions) {
     direction = directions[at]
     along = math.dot(sums.pull, direction)
@@ -105,10 +115,10 @@ fn moved(signals: [List<F64>], directions: Matrix, step: F64) -> Matrix {
     curvature = along - sums.slope
     var next = direction.map(factor => factor * curvature.abs())
     matrix.add_scaled(edit next, step.copysign(curvature), across)
-    result.push(next)
+    all.push(next)
   }
 
-  result
+  all
 }
 
 // The sums of z g(w·z) and of g'(w·z) over the samples z, for one direction w. Here g is tanh.

@@ -63,6 +63,9 @@ pub data Axes { rotation: Matrix, rows: Matrix }
 
 // Uses the one-sided Jacobi method, which turns pairs of rows until all are perpendicular.
 pub fn axes(take rows: Matrix) -> Axes {
+  claim result.rotation.size == (old rows).size and result.rows.size == (old rows).size
+  claim every row in result.rotation { row.size == (old rows).size }
+
   var turned = rows, rotation = identity(turned.size)
   for _ in 0..max_sweeps {
     var has_turned = false
@@ -104,6 +107,8 @@ simd fn turn(edit a: [F64], edit b: [F64], cosine: F64, sine: F64) {
 // Returns the matrix with perpendicular rows of length 1 that's closest to a square one. A singular
 // matrix has no single closest one, and gives none.
 pub fn nearest_rotation(take square: Matrix) -> Matrix? {
+  claim if result is some(nearest) { nearest.size == (old square).size }
+
   Axes { rotation, rows } = axes(square)
   shortest_allowed = singular_ratio * peak(rows.map(row => length(row)))
   var units = Matrix()
