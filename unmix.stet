@@ -15,6 +15,10 @@ import ./src/whitening { Whitened }
 // this leaves room for that in an F64.
 pub const max_magnitude = 1e300
 
+// Strengths and weights are compared to this many bits, which is about six digits. Their last
+// digits vary with the random numbers, and mustn't decide a tie.
+const compared_bits = 20
+
 pub type Positive = Int where it >= 1
 pub type MinCorrelation = stability.MinCorrelation
 
@@ -78,8 +82,9 @@ pub data Source {
   is_reliable: Bool,
 }
 
-// The length of the weights. Its square is the variance that the source adds to all the channels.
-pub fn Source.strength(self) -> F64 { matrix.length(@weights) }
+// The length of the weights, to about six digits. Its square is the variance that the source adds
+// to all the channels.
+pub fn Source.strength(self) -> F64 { rounded(matrix.length(@weights)) }
 
 // The mean of the matches, which is 1 if every restart found exactly this source.
 pub fn Source.stability(self) -> F64 { math.sum(@matches) / F64(@matches.size) }
@@ -179,6 +184,9 @@ pub fn separate(
 
   typical = restarts[stability.most_typical(restarts, options.min_correlation)]
   var sources = typical.map(output => rated_source(output.direction, whitened, restarts, options))
+
+  // Sorting is stable, so the first sort decides among sources that are equally strong.
+  sources.sort_by(source => -lean_to_first(source.weights))
   sources.sort_by(source => -source.strength())
   Separation {
     sources,
@@ -215,7 +223,7 @@ fn rated_source(
   recurrences = stability.recurrences(matches, options.min_correlation)
   var signal = matrix.blend(direction, whitened.signals)
   var weights = matrix.blend(direction, whitened.weights)
-  if leans_negative(weights) {
+  if weights[leading_weight(weights)] < 0.0 {
     signal = signal.map(sample => -sample)
     weights = weights.map(weight => -weight)
   }
@@ -229,19 +237,34 @@ fn rated_source(
   }
 }
 
-// Whether the weight of largest magnitude is negative. Of several as large, the first one decides.
-fn leans_negative(weights: [F64]) -> Bool {
-  claim follows_sign_convention(if result { weights.map(weight => -weight) } else { weights })
+// Returns the position of the weight of largest magnitude, or of the first of several.
+fn leading_weight(weights: [F64]) -> Size {
+  require not weights.is_empty()
+  claim result < weights.size and is_leading(weights, result)
 
-  var largest = 0.0
+  var leader = 0
   for at, weight in weights {
-    invariant largest == 0.0 or any i in 0..at { weights[i] == largest }
-    invariant every i in 0..at { not (weights[i].abs() > largest.abs()) }
+    invariant every i in 0..at { not (magnitude(weights[i]) > magnitude(weights[leader])) }
+    invariant every i in 0..leader { not (magnitude(weights[i]) >= magnitude(weights[leader])) }
 
-    if weight.abs() > largest.abs() { largest = weight }
+    if magnitude(weight) > magnitude(weights[leader]) { leader = at }
   }
 
-  largest < 0.0
+  leader
+}
+
+// It orders sources that are equally strong, by counting their earlier weights for more.
+fn lean_to_first(weights: [F64]) -> F64 {
+  var total = 0.0
+  for at, weight in weights { total += weight / F64(at + 1) }
+  total
+}
+
+fn magnitude(weight: F64) -> F64 { rounded(weight.abs()) }
+
+fn rounded(value: F64) -> F64 {
+  (fraction, exponent) = value.frexp()
+  fraction.ldexp(compared_bits).round().ldexp(exponent - compared_bits)
 }
 
 fn Options.required_recurrences(self) -> Int {
@@ -270,11 +293,14 @@ spec fn is_rated_fairly(source: Source, options: Options) -> Bool {
     and source.is_reliable == is_enough
 }
 
-// No negative weight is larger in magnitude than all of the positive ones.
 spec fn follows_sign_convention(weights: [F64]) -> Bool {
-  every weight in weights {
-    if weight < 0.0 {
-      any other in weights { other >= -weight }
-    }
+  any at in 0..weights.size { is_leading(weights, at) and not (weights[at] < 0.0) }
+}
+
+// No weight is larger than the one at this position, and no earlier one is as large.
+spec fn is_leading(weights: [F64], leader: Int) -> Bool {
+  0 <= leader < weights.size and every at, weight in weights {
+    not (magnitude(weight) > magnitude(weights[leader]))
+      and not (at < leader and magnitude(weight) >= magnitude(weights[leader]))
   }
 }

@@ -58,6 +58,34 @@ test "of two weights that are equally large, the first is positive" {
   expect separation.signals() == [[sign, -sign]]
 }
 
+test "a pair of sensors that mirror each other doesn't leave the sign to chance" (seed: u16) {
+  mixed = mix(mixing, true_sources(300))
+  channels = mixed + [mixed[0].map(sample => 5.0 - sample)]
+  source = separated(channels, Options { restarts: 2 }, seed).sources[0]
+  expect source.weights[0] > 0.0 and source.weights[3].is_near(-source.weights[0], 1e-12)
+}
+
+test "sources that are equally strong don't leave the order to chance" (seed: u16) {
+  // Channels that are already white hold every source with a strength of 1.
+  white = whitening.whiten(mix(mixing, true_sources(300)), 1e-6).signals
+  (first, second) = (separated(white), separated(white, seed: seed))
+  expect rows_are_near(first.signals(), second.signals(), 1e-4)
+  expect second.sources.all(source => source.strength() == 1.0)
+}
+
+test "of two sources that are equally strong, the one in the earlier channel comes first" {
+  channels: Rows = [[1.0, -1.0, 1.0, -1.0], [1.0, 1.0, -1.0, -1.0]]
+  expect rows_are_near(separated(channels, seed: each(0..8)).signals(), channels, 1e-6)
+}
+
+expect leading_weight([0.5, 1.0, -1.000000001]) == 1 and leading_weight([0.5, 1.0, -1.00001]) == 2
+
+test "rounding keeps about six digits at any scale" {
+  scale = each(1e-300, 1.0, 1e300)
+  expect rounded(1.2345678 * scale).is_near(1.2345678 * scale, 1.3e-6 * scale)
+  expect rounded(1.0 - 1e-9) == 1.0 and rounded(1.0 + 1e-9) == 1.0 and rounded(0.0) == 0.0
+}
+
 test "more sensors than sources give no more sources" {
   sensors = mixing + [[1.0, 1.0, 1.0], [0.0, 0.0, 0.0], mixing[0]]
   separation = separated(mix(sensors, true_sources()), Options { max_sources: each(none, 3, 5) })
