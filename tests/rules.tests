@@ -91,6 +91,21 @@ test "mixtures in any units" (sources: Few, sensors: Few, length: Length, settin
   expect check_rules(channels, settings) <= sources
 }
 
+// In a repeating signal, the rounding errors of a long sum don't cancel out.
+test "a million samples add no source and lose no accuracy" {
+  set_time_limit(120s)
+  size = 1_000_000
+  a = List.filled_by(size, at => if at % 10 < 3 { 0.7 } else { 0.1 })
+  b = List.filled_by(size, at => if at % 13 < 6 { 100.3 } else { 99.9 })
+  channels = [a, b, List.filled_by(size, at => 0.3 * a[at] - 1.7 * b[at])]
+
+  var rng = random.new(1)
+  options = Options { restarts: 1, max_iterations: 1, noise_floor: 1e-9 }
+  separation = unmix.separate(channels, edit rng, options)
+  expect separation.sources.size == 2
+  expect helpers.rows_are_near(separation.without([]), channels, 1e-12)
+}
+
 // Gaussian elimination in whole numbers, so nothing is rounded.
 fn exact_rank(take rows: List<List<Int>>) -> Int {
   var left = rows, rank = 0
