@@ -1,5 +1,9 @@
 # Notes
 
+## Open questions
+- Should noise that recurs be called reliable? The spec rates a source by recurrence alone, and so does `is_reliable`. But restarts share their samples, so they can agree on a chance pattern in bell-shaped noise. `non_gaussianity()` shows that. It isn't part of the rating, since any cutoff would also reject real sources in short recordings.
+- Is a seeded generator what "the user supplies random numbers" means? The caller passes a `random.Rng`, and not a list, whose length they'd have to work out.
+
 ## Rules that must always hold
 1. I never get more sources than I have independent channels. A copied, flat or summed channel adds none.
 2. Sources always come strongest first, and each one's largest weight is positive.
@@ -7,3 +11,11 @@
 4. If I keep every source, I get the retained data back, within tolerance.
 5. Leaving a source out takes that source out of every channel, and nothing else.
 6. Bad input is refused with a reason. It never comes back as NaN or infinity.
+
+## Other rules
+- The sources all come from one restart: the one whose outputs recur most often in all of them. That restart counts among a source's recurrences, if its output settled there.
+- An output that's still turning by more than 0.01 radians a step when its restart ends hasn't settled, and matches nothing. That lowers the rating, and isn't a failure.
+- Of sources that are equally strong, the first is the one with the larger sum of `weights[i] / (i + 1)`.
+- Channels that never vary, or that have one sample, give no sources and no failure.
+- A channel's units don't affect whether it's independent. Variation within 16 steps of its peak's last digit is rounding, whatever `noise_floor` is.
+- A channel keeps its mean whichever sources are left out. Naming a source twice leaves it out once.

@@ -1,2 +1,91 @@
 # unmix
-A Stet package that recovers independent signals from several mixtures of them, by FastICA.
+A Stet package that recovers independent signals from several mixtures of them, by FastICA. If some sensors each hear a different blend of a motor, a pump and electrical hum, it gives you those three, says how much of each is in each sensor, and rebuilds the channels without the ones that you don't want. It runs from several random starts, and rates each source by how often it recurs.
+
+Add it to your program with `stet add PATH_TO_THIS_FOLDER local/unmix`.
+
+```stet
+import random
+import local/unmix
+
+fn main() {
+  motor = List.filled_by(2000, at => F64(at % 37) / 18.0 - 1.0)
+  hum = List.filled_by(2000, at => (0.31 * F64(at)).sin())
+  channels = [
+    List.filled_by(2000, at => 3.0 * motor[at] + 0.5 * hum[at]),
+    List.filled_by(2000, at => -2.0 * motor[at] + 0.8 * hum[at]),
+  ]
+
+  var rng = random.new(1)
+  separation = unmix.separate(channels, edit rng)
+  for index, source in separation.sources {
+    weights = source.weights.map(weight => weight.to_fixed(2)).join(", ")
+    Console.print("source {index}: weights {weights}, reliable: {source.is_reliable}")
+  }
+
+  // The hum is the weaker source, so it comes second.
+  if separation.sources[1].is_reliable {
+    cleaned = separation.without([1])
+    Console.print("sample 5 was {channels[0][5].to_fixed(1)}, and is {cleaned[0][5].to_fixed(1)}")
+  }
+}
+```
+```text
+source 0: weights 1.78, -1.19, reliable: true
+source 1: weights 0.35, 0.57, reliable: true
+sample 5 was -1.7, and is -2.2
+```
+
+demo/main.stet is a longer example that draws its signals. Build it with `stet build demo/main.stet -o tmp/demo`, and run `tmp/demo`.
+
+## What you get
+`separate(channels, edit rng, options)` takes a list of samples for each sensor. The same channels and seed give the same answer. It fails with an `InputError` if there are no samples, the channels differ in length, a sample isn't a number within ±1e300, or more restarts are required than are run.
+
+| A `Separation` has | Which is |
+|-|-|
+| `sources` | One for each independent channel, up to `max_sources`, strongest first. |
+| `without(indexes)` | The channels, rebuilt without those sources. `without([])` is the retained data. It fails with `NoSuchSource` for a bad index. |
+| `independent_channels` | How many channels aren't flat, copies or blends of the others. |
+| `means`, `discarded` | For each channel, its mean, and the root mean square of the part that wasn't retained. That part is missing from every rebuilt channel. |
+
+| A `Source` has | Which is |
+|-|-|
+| `signal` | Its samples, with mean 0 and variance 1. |
+| `weights` | How much of it is in each channel, in that channel's units. The largest is positive. |
+| `strength()` | The length of the weights, to about six digits. |
+| `matches` | For each restart, its correlation with the closest output that settled. |
+| `recurrences`, `stability()` | How many of the matches reach `min_correlation`, and the mean of them all. |
+| `is_reliable` | Whether the recurrences reach `required_restarts`. |
+| `non_gaussianity()` | How many standard errors it is from bell-shaped noise. |
+
+Pass options as in `unmix.Options { restarts: 20, max_sources: 3 }`. Their types hold their ranges, so check a number from outside first, as with `unmix.Positive.of(n)`.
+
+| Option | Default | What it sets |
+|-|-|-|
+| `restarts` | 10 | How many random starts are run. |
+| `required_restarts` | 4/5 of them, and at least 2 | How many have to find a reliable source. |
+| `min_correlation` | 0.95 | How close a match counts as finding it, from 0.71 to under 1. |
+| `max_sources` | No limit | How many of the strongest principal components are retained. It compares the channels in their own units. |
+| `noise_floor` | 1e-6 | The fraction of a channel's standard deviation that the others must leave unexplained, for it to be independent. It's from 1e-9 to under 1. |
+| `max_iterations` | 200 | The most iterations in a restart, and again if it has to escape from a blend of two sources. |
+
+## Getting good results
+- The sources have to reach all sensors at the same time, with no echoes, and there can't be more of them than sensors.
+- Real sensors add noise of their own, so every channel is independent, and the spare sources hold noise. If you know how many sources there are, set `max_sources`, which is also much faster.
+- No method of this kind can tell two bell-shaped sources apart. Every restart sees the same samples, so a chance pattern in such noise can recur, and be called reliable. Its `non_gaussianity()` gives it away: white noise seldom scores over twice the square root of the number of sources.
+
+The restarts share the cores. On four cores with the default options, 16 channels of 100,000 samples take about 1 second, 16 of a million 14 seconds, and 64 of 100,000 about 40. bench/main.stet measures that.
+
+## What's proved
+These hold for every call that returns.
+- There are exactly `independent_channels` sources, or `max_sources` if that's fewer, and never more than there are channels. Counting the independent channels is only tested.
+- No source has a greater `strength()` than the one before it, and a source's largest weight isn't negative. Weights are compared to about six digits, and of equals the first counts. The arithmetic of strengths and of that rounding is only tested.
+- A source has a match for each restart, and is reliable exactly when the required number of them reach `min_correlation`. Working out the matches is only tested.
+- `separate` and `without` fail for the reasons above and no others. `without` returns a channel of `sample_count` samples for each mean.
+
+## What's only tested
+- Keeping all sources rebuilds each channel, apart from what's reported as discarded, to within 1e-12 of its peak (as a root mean square). Leaving one out removes that source and nothing else.
+- Known sources and their weights are recovered, in the same order and with the same signs from any seed tried.
+- Flat, copied and summed channels add no source, and the count agrees with an exact rank on small whole numbers.
+- The sources are uncorrelated and every result is finite, for samples from the smallest F64 to 1e300.
+
+Indexes and the lengths of lists are checked at run time where they aren't proved.
