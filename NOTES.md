@@ -15,6 +15,7 @@
 ## Other rules
 - The sources all come from one restart: the one whose outputs recur most often in all of them. That restart counts among a source's recurrences, if its output settled there.
 - An output that's still turning by more than 0.01 radians a step when its restart ends hasn't settled, and matches nothing. That lowers the rating, and isn't a failure.
+- Weights within a millionth of the largest tie with it, and the first of them is the positive one.
 - Of sources that are equally strong, the first is the one with the larger sum of `weights[i] / (i + 1)`.
 - Channels that never vary, or that have one sample, give no sources and no failure.
 - A channel's units don't affect whether it's independent. Variation within 16 steps of its peak's last digit is rounding, whatever `noise_floor` is.

@@ -15,8 +15,8 @@ import ./src/whitening { Whitened }
 // this leaves room for that in an F64.
 pub const max_magnitude = 1e300
 
-// Strengths and weights are compared to this many bits, which is about six digits. Their last
-// digits vary with the random numbers, and mustn't decide a tie.
+// Strengths are compared to this many bits, which is about six digits. Their last digits vary with
+// the random numbers, and mustn't decide a tie.
 const compared_bits = 20
 
 pub type Positive = Int where it >= 1
@@ -223,7 +223,7 @@ fn rated_source(
   recurrences = stability.recurrences(matches, options.min_correlation)
   var signal = matrix.blend(direction, whitened.signals)
   var weights = matrix.blend(direction, whitened.weights)
-  if weights[leading_weight(weights)] < 0.0 {
+  if weights[matrix.leading(weights)] < 0.0 {
     signal = signal.map(sample => -sample)
     weights = weights.map(weight => -weight)
   }
@@ -237,30 +237,12 @@ fn rated_source(
   }
 }
 
-// Returns the position of the weight of largest magnitude, or of the first of several.
-fn leading_weight(weights: [F64]) -> Size {
-  require not weights.is_empty()
-  claim result < weights.size and is_leading(weights, result)
-
-  var leader = 0
-  for at, weight in weights {
-    invariant every i in 0..at { not (magnitude(weights[i]) > magnitude(weights[leader])) }
-    invariant every i in 0..leader { not (magnitude(weights[i]) >= magnitude(weights[leader])) }
-
-    if magnitude(weight) > magnitude(weights[leader]) { leader = at }
-  }
-
-  leader
-}
-
 // It orders sources that are equally strong, by counting their earlier weights for more.
 fn lean_to_first(weights: [F64]) -> F64 {
   var total = 0.0
   for at, weight in weights { total += weight / F64(at + 1) }
   total
 }
-
-fn magnitude(weight: F64) -> F64 { rounded(weight.abs()) }
 
 fn rounded(value: F64) -> F64 {
   (fraction, exponent) = value.frexp()
@@ -294,13 +276,5 @@ spec fn is_rated_fairly(source: Source, options: Options) -> Bool {
 }
 
 spec fn follows_sign_convention(weights: [F64]) -> Bool {
-  any at in 0..weights.size { is_leading(weights, at) and not (weights[at] < 0.0) }
-}
-
-// No weight is larger than the one at this position, and no earlier one is as large.
-spec fn is_leading(weights: [F64], leader: Int) -> Bool {
-  0 <= leader < weights.size and every at, weight in weights {
-    not (magnitude(weight) > magnitude(weights[leader]))
-      and not (at < leader and magnitude(weight) >= magnitude(weights[leader]))
-  }
+  any at in 0..weights.size { matrix.is_leading(weights, at) and weights[at] >= 0.0 }
 }

@@ -65,6 +65,14 @@ test "a pair of sensors that mirror each other doesn't leave the sign to chance"
   expect source.weights[0] > 0.0 and source.weights[3].is_near(-source.weights[0], 1e-12)
 }
 
+// Rounded to 20 bits, the tied weights of this size fall either way.
+test "weights that tie don't leave the sign to chance, whatever their size" {
+  size = each(1.0, 1_048_577.0)
+  signals: Rows = [[size, -size, size, -size], [size, size, -size, -size]]
+  source = separated(mix([[1.0, 0.5], [-1.0, 0.25]], signals), seed: each(0..10)).sources[0]
+  expect are_near(source.weights, [size, -size], 1e-6 * size)
+}
+
 test "sources that are equally strong don't leave the order to chance" (seed: u16) {
   // Channels that are already white hold every source with a strength of 1.
   white = whitening.whiten(mix(mixing, true_sources(300)), 1e-6).signals
@@ -77,8 +85,6 @@ test "of two sources that are equally strong, the one in the earlier channel com
   channels: Rows = [[1.0, -1.0, 1.0, -1.0], [1.0, 1.0, -1.0, -1.0]]
   expect rows_are_near(separated(channels, seed: each(0..8)).signals(), channels, 1e-6)
 }
-
-expect leading_weight([0.5, 1.0, -1.000000001]) == 1 and leading_weight([0.5, 1.0, -1.00001]) == 2
 
 test "rounding keeps about six digits at any scale" {
   scale = each(1e-300, 1.0, 1e300)

@@ -14,6 +14,9 @@ const perpendicular_cosine = 1e-15
 // A matrix counts as singular when its shortest axis is this small beside its longest.
 const singular_ratio = 1e-12
 
+// A value ties with a larger one if it's at least this fraction of it.
+const tie_ratio = 0.999999
+
 pub fn identity(size: Size) -> Matrix {
   List.filled_by(size, row => List.filled_by(size, column => if row == column { 1.0 } else { 0.0 }))
 }
@@ -32,9 +35,40 @@ pub fn length(vector: [F64]) -> F64 {
 
 // Returns the largest magnitude among the values, or 0 if there are none.
 pub fn peak(values: [F64]) -> F64 {
+  claim if values.all(value => value.is_finite()) { is_peak(values, result) }
+
   var largest = 0.0
-  for value in values { largest = max(largest, value.abs()) }
+  for at, value in values {
+    invariant if values.all(each => each.is_finite()) { is_peak(values[..at], largest) }
+
+    largest = max(largest, value.abs())
+  }
+
   largest
+}
+
+spec fn is_peak(values: [F64], largest: F64) -> Bool {
+  if values.is_empty() { return largest == 0.0 }
+  values.all(value => value.abs() <= largest) and values.any(value => value.abs() == largest)
+}
+
+// Returns the position of the value of largest magnitude, or of the first that ties with it.
+// Rounding the values wouldn't do, since two that differ by noise can round different ways.
+pub fn leading(values: [F64]) -> Size {
+  require not values.is_empty(), values.all(value => value.is_finite())
+  claim is_leading(values, result)
+
+  tie = tie_ratio * peak(values)
+  values.find_where(value => value.abs() >= tie) else panic("the peak ties with itself")
+}
+
+// The value at this position is within a millionth of the largest, and no earlier one is.
+pub spec fn is_leading(values: [F64], leader: Int) -> Bool {
+  0 <= leader < values.size
+    and (every other in values { values[leader].abs() >= 0.999999 * other.abs() })
+    and every earlier in values[..leader] {
+      any other in values { earlier.abs() < 0.999999 * other.abs() }
+    }
 }
 
 pub simd fn add_scaled(edit total: [F64], factor: F64, values: [F64]) {
