@@ -65,7 +65,7 @@ Pass options as in `unmix.Options { restarts: 20, max_sources: 3 }`. Their types
 | `required_restarts` | 4/5 of them, and at least 2 | How many have to find a reliable source. |
 | `min_correlation` | 0.95 | How close a match counts as finding it, from 0.71 to under 1. |
 | `max_sources` | No limit | How many of the strongest principal components are retained. It compares the channels in their own units. |
-| `noise_floor` | 1e-6 | The fraction of a channel's standard deviation that the others must leave unexplained, for it to be independent. It's from 1e-9 to under 1. |
+| `noise_floor` | 1e-6 | The fraction of a channel's standard deviation that the channels already counted must leave unexplained, for it to be independent. It's from 1e-9 to under 1. |
 | `max_iterations` | 200 | The most iterations in a restart, and again if it has to escape from a blend of two sources. |
 
 ## Getting good results

@@ -39,8 +39,8 @@ pub data Options {
   // With more independent channels than this, only the strongest principal components are retained.
   max_sources: Positive? = none,
 
-  // A channel is independent if the others leave more than this fraction of its standard deviation
-  // unexplained.
+  // A channel is independent if those already counted leave more than this fraction of its standard
+  // deviation unexplained.
   noise_floor: NoiseFloor = 1e-6,
 
   // The most iterations in one restart. One that lands on a blend of two sources gets as many

@@ -45,19 +45,20 @@ fn Residual.in_channel_units(self, value: F64) -> F64 { value.ldexp(@exponent) }
 
 fn Residual.times_floor(self) -> F64 { root_mean_square(@samples) / @floor }
 
-// Returns a signal for each independent channel. A channel is independent if the ones before it
-// leave more than `noise_floor` of its standard deviation unexplained. The channels have to be
-// finite, of one length, and not empty.
+// Returns a signal for each independent channel. A channel is independent if the ones that were
+// taken before it leave more than `noise_floor` of its standard deviation unexplained. The channels
+// have to be finite, of one length, and not empty.
 pub fn whiten(channels: [List<F64>], noise_floor: F64) -> Whitened {
   claim result.signals.size <= channels.size
 
   var residuals = channels.map(channel => Residual(channel, noise_floor))
   var signals = Matrix(), weights = Matrix()
   for _ in channels {
-    clearest = residuals.max_by(residual => residual.times_floor()) else break
-    if clearest.times_floor() <= 1.0 { break }
+    clarities = residuals.map(residual => residual.times_floor())
+    if matrix.peak(clarities) <= 1.0 { break }
 
-    signal = next_signal(clearest.samples, signals)
+    // At first the channels usually tie, and the rounding that their units cause mustn't decide.
+    signal = next_signal(residuals[matrix.leading(clarities)].samples, signals)
     var row = List<F64>()
     for edit residual in residuals {
       weight = remove_signal(edit residual.samples, signal)

@@ -53,6 +53,27 @@ test "a channel's units don't decide whether it counts" {
   expect whitened.signals.size == 2 and are_white(whitened.signals)
 }
 
+// The middle channel leaves under 0.3 of the others unexplained, but they don't do that for each
+// other. So the count depends on which is taken first.
+test "a channel's units don't decide which of several equally clear channels is taken first" {
+  signals: Rows = [[1.0, -1.0, 1.0, -1.0], [1.0, 1.0, -1.0, -1.0]]
+  scale = F64(each(1..40))
+  expect whiten(mix([[scale, 0.0], [1.0, 0.25], [1.0, -0.25]], signals), 0.3).signals.size == 1
+  expect whiten(mix([[1.0, 0.25], [scale, 0.0], [1.0, -0.25]], signals), 0.3).signals.size == 2
+}
+
+test "a channel's units never change the count" (seed: u32, sensors: Count, sources: Count) {
+  var rng = random.new(seed)
+  channels = mix(bell_shaped(edit rng, sensors, sources), bell_shaped(edit rng, sources, 12))
+  rescaled = channels.map(samples => {
+    scale = (50.0 * rng.normal()).exp()
+    samples.map(sample => scale * sample)
+  })
+
+  noise_floor = each(1e-6, 0.1, 0.45, 0.9)
+  expect whiten(rescaled, noise_floor).signals.size == whiten(channels, noise_floor).signals.size
+}
+
 test "a faint difference counts only above the noise floor, and is reported below it" {
   signals: Rows = [[1.0, -1.0, 1.0, -1.0], [1.0, 1.0, -1.0, -1.0]]
   channels = mix([[1.0, 0.0], [1.0, 1e-7]], signals)
