@@ -98,6 +98,33 @@ test "more sensors than sources give no more sources" {
   expect separation.independent_channels == 3 and separation.sources.size == 3
 }
 
+// The first channel leaves this fraction of the second one's standard deviation unexplained.
+fn pair_apart_by(fraction: F64) -> Rows {
+  signals: Rows = [[1.0, -1.0, 1.0, -1.0], [1.0, 1.0, -1.0, -1.0]]
+  mix([[1.0, 0.0], [(1.0 - fraction * fraction).sqrt(), fraction]], signals)
+}
+
+test "the caller's noise floor decides what's independent" {
+  noise_floor = each(1e-9, 1e-7, 1e-6, 1e-4, 0.01, 0.5, 0.99)
+  above = separated(pair_apart_by(1.001 * noise_floor), Options { noise_floor })
+  expect above.independent_channels == 2 and above.sources.size == 2
+
+  below = separated(pair_apart_by(0.999 * noise_floor), Options { noise_floor })
+  expect below.independent_channels == 1 and below.sources.size == 1
+  expect are_near(below.discarded, [0.0, 0.999 * noise_floor], 1e-14)
+}
+
+test "the defaults are the ones in the README" {
+  expect Options {} == Options {
+    restarts: 10,
+    required_restarts: none,
+    min_correlation: 0.95,
+    max_sources: none,
+    noise_floor: 1e-6,
+    max_iterations: 200,
+  }
+}
+
 test "max_sources drops the sensors' own noise" {
   var rng = random.new(3)
   truth = true_sources()

@@ -46,6 +46,13 @@ test "rounding in the last digit isn't a signal" {
   expect rank([wave.map(sample => sample * 1e-320), wave]) == 1
 }
 
+test "variation counts once it's more than 16 steps of the last digit" {
+  (middle, step) = each((1.5, F64.epsilon()), (-3e15, 0.5), (0.0, 5e-324))
+  steps = each(16.0, 17.0)
+  channel = [middle + steps * step, middle - steps * step]
+  expect whiten([channel], each(1e-9, 0.9)).signals.size == if steps > 16.0 { 1 } else { 0 }
+}
+
 test "a channel's units don't decide whether it counts" {
   var rng = random.new(2)
   scale = each(1e-300, 1e-12, 1e12, 1e299)
@@ -93,6 +100,13 @@ test "the weakest direction is the one that's dropped" {
   whitened.keep_strongest(1)
   expect rows_are_near(rebuilt(whitened), mix([[0.0, 4.0], [0.0, -3.0]], signals), 1e-12 * scale)
   expect are_near(whitened.discarded, [0.6 * scale, 0.8 * scale], 1e-12 * scale)
+}
+
+test "a direction is as strong as the length of its weights, and not the largest of them" {
+  signals: Rows = [[1.0, -1.0, 1.0, -1.0], [1.0, 1.0, -1.0, -1.0]]
+  var whitened = whiten(mix([[5.0, 0.0], [0.0, 4.0], [0.0, 4.0]], signals), 1e-6)
+  whitened.keep_strongest(1)
+  expect are_near(whitened.discarded, [5.0, 0.0, 0.0], 1e-12)
 }
 
 test "what's reported as discarded is what's missing" (seed: u32, sensors: Count, kept: Count) {
