@@ -10,6 +10,12 @@ fn turned_by(degrees: F64, is_settled: Bool = true) -> List<Output> {
   ]
 }
 
+fn lone_output(direction: [F64]) -> List<Output> { [Output { direction, is_settled: true }] }
+
+fn in_plane(degrees: F64) -> List<Output> {
+  lone_output([degrees.to_radians().cos(), degrees.to_radians().sin(), 0.0])
+}
+
 test "a match ignores the order and sign of a restart's outputs" {
   restarts = [turned_by(0.0), turned_by(90.0), turned_by(180.0), turned_by(45.0), turned_by(60.0)]
   expect are_near(matches([1.0, 0.0], restarts), [1.0, 1.0, 1.0, 0.7071, 0.8660], 1e-4)
@@ -31,6 +37,18 @@ test "one output is never evidence for two sources" (seed: u32, min_correlation:
 test "the typical restart is in the middle of the largest group" {
   restarts = [40.0, 41.0, 0.0, 3.0, 6.0].map(degrees => turned_by(degrees))
   expect most_typical(restarts, 0.95) == 3
+}
+
+test "more recurrences count for more than closer ones" {
+  // The five matches of the one at 0 degrees add up to less than the four perfect ones.
+  loose = [-44.0, -44.0, 0.0, 44.0, 44.0].map(degrees => in_plane(degrees))
+  tight = List.filled(4, lone_output([0.0, 0.0, 1.0]))
+  expect most_typical(tight + loose, 0.71) == 6
+}
+
+test "a match of exactly min_correlation counts toward the typical restart" {
+  directions = [[0.0, 0.0, 1.0], [0.8, 0.6, 0.0], [1.0, 0.0, 0.0], [0.8, -0.6, 0.0]]
+  expect most_typical(directions.map(direction => lone_output(direction)), 0.8) == 2
 }
 
 test "restarts that haven't settled can't outvote one that has" {
