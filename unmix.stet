@@ -7,7 +7,7 @@ import math
 import parallel
 import random
 import ./src/fast_ica { Output }
-import ./src/matrix
+import ./src/matrix { Matrix }
 import ./src/stability
 import ./src/whitening { Whitened }
 
@@ -178,12 +178,7 @@ pub fn separate(
   // The starts are drawn first, so that the answer doesn't depend on how the cores share the work.
   size = whitened.signals.size
   starts = List.filled_by(options.restarts, _ => fast_ica.random_start(size, edit rng))
-  restarts = parallel.map(starts, start => {
-    fast_ica.run(whitened.signals, start, options.max_iterations)
-  })
-
-  typical = restarts[stability.most_typical(restarts, options.min_correlation)]
-  var sources = typical.map(output => rated_source(output.direction, whitened, restarts, options))
+  var sources = rated_sources(whitened, starts, options)
 
   // Sorting is stable, so the first sort decides among sources that are equally strong.
   sources.sort_by(source => -lean_to_first(source.weights))
@@ -210,6 +205,33 @@ fn check_channels(channels: [List<F64>]) fails InputError {
 // It's false for a NaN.
 fn is_usable(sample: F64) -> Bool { sample.abs() <= max_magnitude }
 
+// Runs a restart from each start, and returns the sources of the most typical one.
+fn rated_sources(whitened: Whitened, starts: [Matrix], options: Options) -> List<Source> {
+  require not starts.is_empty()
+
+  spec runs = starts.map(start => fast_ica.run(whitened.signals, start, options.max_iterations))
+  spec chosen = runs[stability.most_typical(runs, options.min_correlation)]
+
+  // No start is left out or counted twice.
+  claim result.size == chosen.size and every index, source in result {
+    source.matches.size == starts.size and every at, outputs in runs {
+      source.matches[at] == stability.best_match(chosen[index].direction, outputs)
+    }
+  }
+
+  claim every source in result { follows_sign_convention(source.weights) }
+  claim if starts.size == options.restarts {
+    every source in result { is_rated_fairly(source, options) }
+  }
+
+  restarts = parallel.map(starts, start => {
+    fast_ica.run(whitened.signals, start, options.max_iterations)
+  })
+
+  typical = restarts[stability.most_typical(restarts, options.min_correlation)]
+  typical.map(output => rated_source(output.direction, whitened, restarts, options))
+}
+
 fn rated_source(
   direction: [F64],
   whitened: Whitened,
@@ -217,6 +239,10 @@ fn rated_source(
   options: Options,
 ) -> Source {
   claim follows_sign_convention(result.weights)
+  claim result.matches.size == restarts.size and every at, outputs in restarts {
+    result.matches[at] == stability.best_match(direction, outputs)
+  }
+
   claim if restarts.size == options.restarts { is_rated_fairly(result, options) }
 
   matches = stability.matches(direction, restarts)

@@ -13,19 +13,31 @@ pub type MinCorrelation = F64 where 0.71 <= it < 1.0
 // Returns how closely each restart found this direction, from 0 to 1.
 pub fn matches(direction: [F64], restarts: [List<Output>]) -> List<F64> {
   claim result.size == restarts.size
+  claim every at, outputs in restarts { result[at] == best_match(direction, outputs) }
 
   restarts.map(outputs => best_match(direction, outputs))
 }
 
 // An output that hasn't settled is only passing by, so it's no evidence of a source.
-fn best_match(direction: [F64], outputs: [Output]) -> F64 {
+pub fn best_match(direction: [F64], outputs: [Output]) -> F64 {
+  claim 0.0 <= result <= 1.0
+  claim result == 0.0
+    or any output in outputs { output.is_settled and closeness(direction, output) >= result }
+
   var best = 0.0
-  for output in outputs {
-    correlation = math.dot(direction, output.direction).abs()
+  for at, output in outputs {
+    invariant best == 0.0
+      or any seen in outputs[..at] { seen.is_settled and closeness(direction, seen) >= best }
+
+    correlation = closeness(direction, output)
     if output.is_settled and correlation > best { best = correlation }
   }
 
   min(best, 1.0)  // Rounding can take a direction's match with itself just past 1.
+}
+
+fn closeness(direction: [F64], output: Output) -> F64 {
+  math.dot(direction, output.direction).abs()
 }
 
 pub fn recurrences(matches: [F64], min_correlation: MinCorrelation) -> Size {
