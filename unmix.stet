@@ -105,6 +105,20 @@ pub type Separation {
   pub readonly discarded: List<F64>,
   pub readonly sample_count: Size,
 }
+  // A proof can't follow the numerics, so these are checked whenever a Separation is made.
+  where are_finite(means) and are_finite(discarded) and discarded.size == means.size,
+    sources.all(source => source.weights.size == means.size),
+    sources.all(source => source.signal.size == sample_count and source.is_finite())
+
+fn Source.is_finite(self) -> Bool {
+  are_finite(@signal)
+    and are_finite(@weights)
+    and are_finite(@matches)
+    and @strength().is_finite()
+    and lean_to_first(@weights).is_finite()
+}
+
+fn are_finite(values: [F64]) -> Bool { values.all(value => value.is_finite()) }
 
 pub data NoSuchSource { index: Int }
 
@@ -161,9 +175,11 @@ pub fn separate(
   }
 
   claim if succeeds {
-    every at in 1..result.sources.size {
-      not (result.sources[at].strength() > result.sources[at - 1].strength())
-    }
+    every at in 1..result.sources.size { may_precede(result.sources[at - 1], result.sources[at]) }
+  }
+
+  claim if succeeds {
+    result.means.size == channels.size and result.sample_count == channels[0].size
   }
 
   check_channels(channels)
@@ -183,6 +199,8 @@ pub fn separate(
   // Sorting is stable, so the first sort decides among sources that are equally strong.
   sources.sort_by(source => -lean_to_first(source.weights))
   sources.sort_by(source => -source.strength())
+
+  // allow(slow-guard): it reads the signals once, and each iteration of a restart does far more.
   Separation {
     sources,
     independent_channels,
@@ -299,6 +317,12 @@ spec fn is_rated_fairly(source: Source, options: Options) -> Bool {
   source.matches.size == options.restarts
     and source.recurrences == found
     and source.is_reliable == is_enough
+}
+
+spec fn may_precede(earlier: Source, later: Source) -> Bool {
+  earlier.strength() > later.strength()
+    or (earlier.strength() == later.strength()
+      and lean_to_first(earlier.weights) >= lean_to_first(later.weights))
 }
 
 spec fn follows_sign_convention(weights: [F64]) -> Bool {

@@ -86,6 +86,44 @@ test "of two sources that are equally strong, the one in the earlier channel com
   expect rows_are_near(separated(channels, seed: each(0..8)).signals(), channels, 1e-6)
 }
 
+test "equally strong sources are ordered by the sum of weights[i] / (i + 1)" (seed: u16) {
+  var rng = random.new(seed)
+  white = whitening.whiten(bell_shaped(edit rng, 4, 20), 1e-6).signals
+  sources = separated(white, Options { restarts: 1, max_iterations: 2 }, seed).sources
+  expect sources.size == 4 and sources.all(source => source.strength() == 1.0)
+
+  leans = sources.map(source => helpers.dot(source.weights, [1.0, 0.5, 1.0 / 3.0, 0.25]))
+  expect leans.reversed().is_sorted()
+}
+
+expect lean_to_first([1.0, -20.0, 300.0, 4000.0, 50_000.0]) == 11_091.0
+
+fn source_with(weights: [F64]) -> Source {
+  Source { signal: [], weights, matches: [], recurrences: 0, is_reliable: false }
+}
+
+test "a strength is the length of the weights, to a millionth" (seed: u16) {
+  var rng = random.new(seed)
+  weights = bell_shaped(edit rng, 1, 1 + rng.below(6))[0]
+  scale = each(1e-300, 1.0, 1e299)
+  length = helpers.dot(weights, weights).sqrt() * scale
+  expect source_with(weights.map(weight => weight * scale))
+    .strength()
+    .is_near(length, 1e-6 * length)
+}
+
+test "a strength ignores differences beyond about six digits" {
+  expect source_with([1.0 + 9e-7]).strength() == 1.0 and source_with([1.0 + 1e-6]).strength() > 1.0
+}
+
+test "a source with a NaN or an infinity in it doesn't pass for finite" {
+  (good, bad) = (source_with([1.0]), [1.0, each(F64.nan(), -F64.infinity())])
+  expect good.is_finite()
+  expect not Source { ..good, signal: bad }.is_finite()
+  expect not Source { ..good, weights: bad }.is_finite()
+  expect not Source { ..good, matches: bad }.is_finite()
+}
+
 test "rounding keeps about six digits at any scale" {
   scale = each(1e-300, 1.0, 1e300)
   expect rounded(1.2345678 * scale).is_near(1.2345678 * scale, 1.3e-6 * scale)

@@ -38,6 +38,7 @@ fn check_rules(channels: Rows, settings: Settings) -> Int {
   expect are_white(separation.sources.map(source => source.signal))
   for source in separation.sources {
     expect source.weights.any(weight => weight >= (1.0 - 2e-6) * peak(source.weights))
+    expect source.weights.any(weight => weight > 0.0)
     expect source.matches.all(correlation => 0.0 <= correlation <= 1.0)
     expect source.strength().is_finite() and 0.0 <= source.stability() <= 1.0
   }
