@@ -3,6 +3,8 @@
 
 pub module
 
+part proofs/without
+
 import math
 import parallel
 import random
@@ -134,21 +136,41 @@ pub fn Separation.without(self, unwanted: [Int]) -> List<List<F64>> fails NoSuch
     result.size == @means.size and every samples in result { samples.size == @sample_count }
   }
 
+  claim if succeeds {
+    every channel, samples in result {
+      every at, sample in samples {
+        identical(sample, sum_of_kept(@sources, unwanted, channel, at) + @means[channel])
+      }
+    }
+  }
+
   for index in unwanted {
     if not (0 <= index < @sources.size) { fail NoSuchSource { index } }
   }
 
-  List.filled_by(@means.size, channel => {
-    var samples = List.filled(@sample_count, 0.0)
-    for index, source in @sources {
-      if unwanted.has(index) { continue }
-      matrix.add_scaled(edit samples, source.weights[channel], source.signal)
+  List.filled_by(@means.size, channel => @rebuilt_channel(channel, unwanted))
+}
+
+fn Separation.rebuilt_channel(self, channel: Size, unwanted: [Int]) -> List<F64> {
+  require channel < @means.size
+  claim result.size == @sample_count
+  claim every at, sample in result {
+    identical(sample, sum_of_kept(@sources, unwanted, channel, at) + @means[channel])
+  }
+
+  var samples = List.filled(@sample_count, 0.0)
+  for index, source in @sources {
+    invariant every at, sample in samples {
+      identical(sample, sum_of_kept(@sources[..index], unwanted, channel, at))
     }
 
-    // The mean comes last, so that a large one rounds each sample only once.
-    for edit sample in samples { sample += @means[channel] }
-    samples
-  })
+    if unwanted.has(index) { continue }
+    matrix.add_scaled(edit samples, source.weights[channel], source.signal)
+  }
+
+  // The mean comes last, so that a large one rounds each sample only once.
+  for edit sample in samples { sample += @means[channel] }
+  samples
 }
 
 // Each channel is one sensor's samples, taken at the same times as the others'. The same channels
@@ -327,4 +349,13 @@ spec fn may_precede(earlier: Source, later: Source) -> Bool {
 
 spec fn follows_sign_convention(weights: [F64]) -> Bool {
   any at in 0..weights.size { matrix.is_leading(weights, at) and weights[at] >= 0.0 }
+}
+
+// What the sources that aren't unwanted add to one sample of one channel.
+spec fn sum_of_kept(sources: [Source], unwanted: [Int], channel: Int, at: Int) -> F64 {
+  last = sources.last() else return 0.0
+  index = sources.size - 1
+  earlier = sum_of_kept(sources[..index], unwanted, channel, at)
+  if unwanted.has(index) { return earlier }
+  earlier + (last.weights.get(channel) else F64.nan()) * (last.signal.get(at) else F64.nan())
 }

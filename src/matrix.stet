@@ -73,6 +73,7 @@ pub spec fn is_leading(values: [F64], leader: Int) -> Bool {
 
 pub simd fn add_scaled(edit total: [F64], factor: F64, values: [F64]) {
   require total.size == values.size
+  claim every at in 0..total.size { identical(total[at], (old total)[at] + factor * values[at]) }
 
   for at in 0..total.size { total[at] += factor * values[at] }
 }
