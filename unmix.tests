@@ -200,6 +200,19 @@ test "among channels of noise, the machines are reliable and most of the noise i
   }
 }
 
+test "a square wave's non-Gaussianity is its contrast's distance from a bell's, in standard errors" {
+  // The bell's figures are worked out again, by summing over its density.
+  points = List.filled_by(2001, at => F64(at - 1000) / 100.0)
+  density = points.map(x => (-x * x / 2.0).exp() / math.tau.sqrt() / 100.0)
+  bell = helpers.dot(density, points.map(x => x.cosh().ln()))
+  spread = helpers.dot(density, points.map(x => (x.cosh().ln() - bell).powi(2)))
+  fixed = helpers.dot(density, points.map(x => x.cosh().ln() * (x * x - 1.0))).powi(2) / 2.0
+  error = ((spread - fixed) / 100.0).sqrt()
+
+  source = separated([List.filled_by(100, at => F64(at % 2))]).sources[0]
+  expect source.non_gaussianity().is_near((F64(1).cosh().ln() - bell) / error, 1e-9)
+}
+
 test "restarts that are cut short make nothing reliable" {
   separation = separated(mix(mixing, true_sources()), Options { max_iterations: 1 })
   expect separation.sources.size == 3

@@ -71,6 +71,80 @@ test "an output that's stopped while it still turns hasn't settled" {
   expect run(white, random_start(3, edit rng), 1).all(output => not output.is_settled)
 }
 
+test "one iteration takes one full step" {
+  var rng = random.new(3)
+  white = white_mixture(machines(edit rng, 200), edit rng)
+  start = random_start(3, edit rng)
+  expect iterate(white, start, 1).map(output => output.direction)
+    == matrix.nearest_rotation(moved(white, start, 1.0))
+}
+
+// Every combination of on and off comes equally often, so these are exactly independent and white.
+fn switches(count: Size) -> Rows {
+  List.filled_by(count, bit => {
+    List.filled_by(1 << count, at => if ((at >> bit) & 1) == 0 { 1.0 } else { -1.0 })
+  })
+}
+
+test "an output has settled if it turned no more than 0.01 radians, whatever the others did" {
+  // One step takes these back to the switches, so the last two turn by about this angle.
+  angle = each(0.0099, 0.0101)
+  start: Rows = [[1.0, 0.0, 0.0], [0.0, angle.cos(), angle.sin()], [0.0, -angle.sin(), angle.cos()]]
+  expect iterate(switches(3), start, 1).map(output => output.is_settled)
+    == [true, angle < 0.01, angle < 0.01]
+}
+
+test "a shortened step doesn't make an output look settled" (seed: u16) {
+  var rng = random.new(seed)
+  white = white_mixture(machines(edit rng, 100), edit rng)
+  start = random_start(3, edit rng)
+
+  // Of two iterations, the second takes a quarter of a step.
+  before = iterate(white, start, 1)
+  for at, output in iterate(white, start, 2) {
+    turn = 4.0 * min(dot(output.direction, before[at].direction), 1.0).acos()
+    if not turn.is_near(0.01, 1e-6) { expect output.is_settled == (turn < 0.01) }
+  }
+}
+
+test "outputs that collapse into one another haven't settled" {
+  expect run(switches(2), [[1.0, 0.0], [1.0, 0.0]], 200).all(output => not output.is_settled)
+}
+
+test "a restart on clear sources goes on until a further step would change nothing" {
+  var rng = random.new(each(0..10))
+  white = white_mixture(machines(edit rng, 300), edit rng)
+  found = run(white, random_start(3, edit rng), 200).map(output => output.direction)
+  expect matrix.nearest_rotation(moved(white, found, 1.0)) is some(next)
+    and helpers.rows_are_near(next, found, 1e-6)
+}
+
+test "even blends are split wherever they are, but only if both have settled" {
+  half = F64(0.5).sqrt()
+  blends: Rows = [
+    [half, half, 0.0, 0.0],
+    [0.0, 0.0, half, half],
+    [half, -half, 0.0, 0.0],
+    [0.0, 0.0, half, -half],
+  ]
+
+  white = switches(4)
+  settled = blends.map(direction => Output { direction, is_settled: true })
+  expect split_even_blends(white, settled) is some(split)
+    and white.all(source => has_signal(mix(split, white), source, 0.9999))
+
+  wandering = List.filled_by(4, at => Output { direction: blends[at], is_settled: at < 2 })
+  expect split_even_blends(white, wandering) is none
+}
+
+// For evenly spread directions in three dimensions, a cosine's fourth power has a mean of 1/5.
+test "the random starts favor no orientation" {
+  var rng = random.new(8)
+  directions = List.filled_by(1000, _ => random_start(3, edit rng)).flat_map(start => start)
+  axis = each([1.0, 0.0, 0.0], [0.0, 0.6, -0.8], [F64(1.0 / 3.0).sqrt(); 3])
+  expect helpers.mean(directions.map(direction => dot(direction, axis).powi(4))).is_near(0.2, 0.01)
+}
+
 expect run([], [], 200).is_empty()
 expect log_cosh(-0.7).is_near(F64(0.7).cosh().ln(), 1e-15)
 expect log_cosh(1000.0).is_near(999.306852819, 1e-9)

@@ -28,6 +28,16 @@ test "the axes are perpendicular, and a rotation of the rows" (seed: u32, rows: 
   }
 }
 
+test "the axes of 64 rows are perpendicular too" {
+  var rng = random.new(1)
+  units = axes(bell_shaped(edit rng, 64, 64)).rows.map(row => {
+    size = dot(row, row).sqrt()
+    row.map(value => value / size)
+  })
+
+  expect are_perpendicular(units, 1.0)
+}
+
 test "the nearest rotation undoes a stretch" (seed: u32, side: Side) {
   var rng = random.new(seed)
   rotation = axes(bell_shaped(edit rng, side, side)).rotation
