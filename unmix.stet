@@ -259,6 +259,10 @@ fn rated_sources(whitened: Whitened, starts: [Matrix], options: Options) -> List
     }
   }
 
+  claim if starts.all(start => start.size == whitened.signals.size) {
+    result.size == whitened.signals.size
+  }
+
   claim every source in result { follows_sign_convention(source.weights) }
   claim if starts.size == options.restarts {
     every source in result { is_rated_fairly(source, options) }

@@ -38,12 +38,7 @@ pub fn peak(values: [F64]) -> F64 {
   claim if values.all(value => value.is_finite()) { is_peak(values, result) }
 
   var largest = 0.0
-  for at, value in values {
-    invariant if values.all(each => each.is_finite()) { is_peak(values[..at], largest) }
-
-    largest = max(largest, value.abs())
-  }
-
+  for value in values { largest = max(largest, value.abs()) }
   largest
 }
 

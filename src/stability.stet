@@ -25,10 +25,7 @@ pub fn best_match(direction: [F64], outputs: [Output]) -> F64 {
     or any output in outputs { output.is_settled and closeness(direction, output) >= result }
 
   var best = 0.0
-  for at, output in outputs {
-    invariant best == 0.0
-      or any seen in outputs[..at] { seen.is_settled and closeness(direction, seen) >= best }
-
+  for output in outputs {
     correlation = closeness(direction, output)
     if output.is_settled and correlation > best { best = correlation }
   }
