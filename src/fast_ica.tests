@@ -137,6 +137,18 @@ test "even blends are split wherever they are, but only if both have settled" {
   expect split_even_blends(white, wandering) is none
 }
 
+fn total_score(signals: Rows) -> F64 { signals.map(each => non_gaussianity(each).powi(2)).sum() }
+
+test "splitting only ever makes the outputs less like noise" (seed: u16) {
+  var rng = random.new(seed)
+  white = white_mixture(machines(edit rng, 100), edit rng)
+  start = random_start(3, edit rng)
+  outputs = start.map(direction => Output { direction, is_settled: true })
+  split = split_even_blends(white, outputs) else return
+  expect total_score(mix(split, white)) > total_score(mix(start, white))
+  expect are_perpendicular(split, 1.0)
+}
+
 // For evenly spread directions in three dimensions, a cosine's fourth power has a mean of 1/5.
 test "the random starts favor no orientation" {
   var rng = random.new(8)
