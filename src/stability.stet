@@ -23,6 +23,9 @@ pub fn best_match(direction: [F64], outputs: [Output]) -> F64 {
   claim 0.0 <= result <= 1.0
   claim result == 0.0
     or any output in outputs { output.is_settled and closeness(direction, output) >= result }
+  claim result == 1.0 or every output in outputs {
+    not (output.is_settled and closeness(direction, output) > result)
+  }
 
   var best = 0.0
   for output in outputs {
