@@ -3,6 +3,7 @@
 ## Open questions
 - Should noise that recurs be called reliable? The spec rates a source by recurrence alone, and so does `is_reliable`. But restarts share their samples, so they can agree on a chance pattern in bell-shaped noise. `non_gaussianity()` shows that. It isn't part of the rating, since any cutoff would also reject real sources in short recordings.
 - Is a seeded generator what "the user supplies random numbers" means? The caller passes a `random.Rng`, and not a list, whose length they'd have to work out.
+- Should the order allow for strengths that are almost equal? It follows `strength()`, which is rounded. If two sources are exactly as strong, the last digits can round different ways, and the seed then decides their order. That happened in 16 of 200 recordings that were made exactly symmetric. A tolerance would mend it, as it does for signs, but a source could then have a greater `strength()` than the one before it, against rule 2.
 
 ## Rules that must always hold
 1. I never get more sources than I have independent channels. A copied, flat or summed channel adds none.

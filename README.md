@@ -76,16 +76,22 @@ Pass options as in `unmix.Options { restarts: 20, max_sources: 3 }`. Their types
 The restarts share the cores. On four cores with the default options, 16 channels of 100,000 samples take about 1 second, 16 of a million 14 seconds, and 64 of 100,000 about 40. bench/main.stet measures that.
 
 ## What's proved
-These hold for every call that returns.
+These hold for every call that returns. That a call doesn't panic is only tested.
 - There are exactly `independent_channels` sources, or `max_sources` if that's fewer, and never more than there are channels. Counting the independent channels is only tested.
-- No source has a greater `strength()` than the one before it, and a source's largest weight isn't negative. Weights are compared to about six digits, and of equals the first counts. The arithmetic of strengths and of that rounding is only tested.
-- A source has a match for each restart, and is reliable exactly when the required number of them reach `min_correlation`. Working out the matches is only tested.
-- `separate` and `without` fail for the reasons above and no others. `without` returns a channel of `sample_count` samples for each mean.
+- No source has a greater `strength()` than the one before it, and equally strong ones are ordered by their sum of `weights[i] / (i + 1)`. Working out the strength and that sum is only tested.
+- A source's largest weight is zero or more. Of weights within a millionth of the largest, it's the first that counts. That it's above zero, and that the signal is turned over with the weights, is only tested.
+- A source has a match for each restart, and is reliable exactly when the required number of them reach `min_correlation`.
+- In the step that runs the restarts, each start gives its own match, which is from 0 to 1, and is with the closest output that settled. The proof starts from the list of starts. Drawing those, judging what has settled, working out a correlation and choosing the most typical restart are only tested.
+- `without` returns as many channels and samples as went in. Each sample is the sum of weight times signal over exactly the sources that weren't named, plus the channel's mean. So nothing of a named source is used, and the order and repeats of the indexes don't matter. That this sum is close to your data is only tested.
+- `separate` and `without` fail for the reasons above and no others. Which `InputError` you get is only tested.
+
+## What's checked on every call
+`separate` panics before it would return a NaN or an infinity, or signals and weights of the wrong length. No input is known to cause that. The proofs of order, sign and rebuilding rely on these checks. Other indexes and lengths are checked where they aren't proved.
 
 ## What's only tested
 - Keeping all sources rebuilds each channel, apart from what's reported as discarded, to within 1e-12 of its peak (as a root mean square). Leaving one out removes that source and nothing else.
-- Known sources and their weights are recovered, in the same order and with the same signs from any seed tried.
-- Flat, copied and summed channels add no source, and the count agrees with an exact rank on small whole numbers.
-- The sources are uncorrelated and every result is finite, for samples from the smallest F64 to 1e300.
-
-Indexes and the lengths of lists are checked at run time where they aren't proved.
+- Known sources and their weights are recovered, in the same order and with the same signs from any seed tried. NOTES.md has an exception, for sources that are exactly as strong as each other.
+- Flat, copied and summed channels add no source, and the count agrees with an exact rank on small whole numbers. It changes at `noise_floor` and at the limit of rounding, and doesn't depend on a channel's units.
+- The restarts have different starts, which favor no orientation. The matches, `stability()` and the choice of restart agree with a model that runs the restarts one at a time and correlates their samples.
+- The sources are uncorrelated and the rebuilt channels are finite, for samples from the smallest F64 to 1e300.
+- `non_gaussianity()` has the scale that's given above.
