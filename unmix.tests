@@ -31,6 +31,17 @@ test "three machines are recovered from three sensors, and all are reliable" (se
   }
 }
 
+test "two pumps that each run a fifth of the time are told apart" {
+  pumps = [50, 35].map(period => {
+    List.filled_by(700, at => if at % period < period / 5 { 1.0 } else { 0.0 })
+  })
+
+  separation = separated(mix([[2.0, 1.0], [-1.0, 0.8]], pumps))
+  for at, source in separation.sources {
+    expect source.is_reliable and correlation(source.signal, pumps[at]) > 0.99
+  }
+}
+
 test "the sources come strongest first, with their largest weight positive" (seed: u16) {
   truth = true_sources()
 
