@@ -55,7 +55,7 @@ demo/main.stet is a longer example that draws its signals. Build it with `stet b
 | `matches` | For each restart, its correlation with the closest output that settled. |
 | `recurrences`, `stability()` | How many of the matches reach `min_correlation`, and the mean of them all. |
 | `is_reliable` | Whether the recurrences reach `required_restarts`. |
-| `non_gaussianity()` | How many standard errors it is from bell-shaped noise. |
+| `non_gaussianity()` | How many standard errors it is from bell-shaped noise, by being flat or peaked and, at a third of the weight, by being lopsided. |
 
 Pass options as in `unmix.Options { restarts: 20, max_sources: 3 }`. Their types hold their ranges, so check a number from outside first, as with `unmix.Positive.of(n)`.
 
@@ -91,6 +91,7 @@ These hold for every call that returns. That a call doesn't panic is only tested
 ## What's only tested
 - Keeping all sources rebuilds each channel, apart from what's reported as discarded, to within 1e-12 of its peak (as a root mean square). Leaving one out removes that source and nothing else.
 - Known sources and their weights are recovered, in the same order and with the same signs from any seed tried. NOTES.md has an exception, for sources that are exactly as strong as each other.
+- On/off machines are recovered whether they run 5% of the time or 95%, and so is a motor that turns in step with the hum.
 - Flat, copied and summed channels add no source, and the count agrees with an exact rank on small whole numbers. It changes at `noise_floor` and at the limit of rounding, and doesn't depend on a channel's units.
 - The restarts have different starts, which favor no orientation. The matches, `stability()` and the choice of restart agree with a model that runs the restarts one at a time and correlates their samples.
 - The sources are uncorrelated and the rebuilt channels are finite, for samples from the smallest F64 to 1e300.

@@ -92,9 +92,10 @@ pub fn Source.strength(self) -> F64 { rounded(matrix.length(@weights)) }
 pub fn Source.stability(self) -> F64 { math.sum(@matches) / F64(@matches.size) }
 
 // How many standard errors the signal is from bell-shaped noise, if its samples are independent.
-// Every restart sees the same samples, so a chance pattern in noise can recur, and this tells it
-// from a real source. Noise seldom scores over twice the square root of the number of sources,
-// while a real source's score grows with its length.
+// Being lopsided counts a third as much as being flat or peaked. Every restart sees the same
+// samples, so a chance pattern in noise can recur, and this tells it from a real source. Noise
+// seldom scores over twice the square root of the number of sources, while a real source's score
+// grows with its length.
 pub fn Source.non_gaussianity(self) -> F64 { fast_ica.non_gaussianity(@signal) }
 
 pub type Separation {

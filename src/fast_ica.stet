@@ -1,5 +1,9 @@
-// One restart of symmetric FastICA with the log cosh contrast (Hyvärinen, 1999). It rotates white
-// signals until each output is as unlike bell-shaped noise as it can be.
+// One restart of symmetric FastICA (Hyvärinen, 1999). It rotates white signals until each output is
+// as unlike bell-shaped noise as it can be.
+//
+// It uses two contrasts (Hyvärinen, 1998). The even one, log cosh y, tells whether a signal is
+// flatter or more peaked than a bell, and the odd one, y - tanh y, whether it's lopsided. A machine
+// that's on a fifth of the time has a bell's log cosh, so only the odd one can see it.
 
 import math
 import random
@@ -19,10 +23,16 @@ const phases = 4
 // Samples are taken this many at a time, so that they stay in the cache for all of the outputs.
 const block_size = 512
 
-// For bell-shaped samples of variance 1, the mean of log cosh, and the standard deviation of the
-// part of it that fixing their variance leaves to chance. Both come from numerical integration.
-const bell_contrast = 0.374567207491438
-const bell_contrast_deviation = 0.0795478911798416
+// For bell-shaped samples of variance 1, the mean of log cosh, and the standard deviations of three
+// functions, less the part that whitening fixes. All come from numerical integration.
+const bell_log_cosh = 0.374567207491438
+const log_cosh_deviation = 0.0795478911798416
+const tanh_deviation = 0.165575741083741
+const tanh_squared_deviation = 0.3122879089652
+
+// How much the odd contrast counts beside the even one. Under about 0.2, a blend of two on/off
+// machines can outscore them. From about 0.5, so can a lopsided blend of two that run in step.
+const odd_weight = 1.0 / 3.0
 
 // An output's direction has length 1, and holds a factor for each white signal.
 pub data Output { direction: List<F64>, is_settled: Bool }
@@ -100,46 +110,67 @@ fn iterate(signals: [List<F64>], start: Matrix, max_iterations: Int) -> List<Out
   })
 }
 
-// With a step of 1, this is FastICA's update, w = E[z g(w·z)] - E[g'(w·z)] w, with the sign that
-// keeps w pointing the same way. A shorter step scales down the part that's across w.
+// With a step of 1, this is FastICA's update, w = E[z g(w·z)] - E[g'(w·z)] w. Each output's g is
+// the blend of the two contrasts' derivatives that best tells it from noise (Pham and Garat, 1997),
+// which also keeps w pointing the same way. A shorter step scales down the part that's across w.
 fn moved(signals: [List<F64>], directions: Matrix, step: F64) -> Matrix {
   claim result.size == directions.size
 
   var all = Matrix()
   for at, sums in sum_over_samples(signals, directions) {
     direction = directions[at]
-    along = math.dot(sums.pull, direction)
-    var across = copy sums.pull
-    matrix.add_scaled(edit across, -along, direction)
-
-    curvature = along - sums.slope
-    var next = direction.map(factor => factor * curvature.abs())
-    matrix.add_scaled(edit next, step.copysign(curvature), across)
+    even = sums.even.update(direction, tanh_deviation)
+    odd = sums.odd.update(direction, tanh_squared_deviation / odd_weight)
+    (curvature, angle) = (even.curvature.hypot(odd.curvature), odd.curvature.atan2(even.curvature))
+    var next = direction.map(factor => factor * curvature)
+    matrix.add_scaled(edit next, step * angle.cos(), even.across)
+    matrix.add_scaled(edit next, step * angle.sin(), odd.across)
     all.push(next)
   }
 
   all
 }
 
-// The sums of z g(w·z) and of g'(w·z) over the samples z, for one direction w. Here g is tanh.
+// The sums of z g(w·z) and of g'(w·z) over the samples z, for one direction w.
 type Sums { pull: List<F64>, slope: F64 }
 
-fn sum_over_samples(signals: [List<F64>], directions: Matrix) -> List<Sums> {
-  var all = directions.map(_ => Sums { pull: List.filled(signals.size, 0.0), slope: 0.0 })
+// For the even contrast g is tanh, and for the odd one it's tanh squared.
+type BothSums { even: Sums, odd: Sums }
+
+// One contrast's update, as its parts along w and across it.
+type Update { curvature: F64, across: List<F64> }
+
+// It's in multiples of a unit, so that the two contrasts can be compared.
+fn Sums.update(self, direction: [F64], unit: F64) -> Update {
+  along = math.dot(@pull, direction)
+  var across = copy @pull
+  matrix.add_scaled(edit across, -along, direction)
+  Update { curvature: (along - @slope) / unit, across: across.map(part => part / unit) }
+}
+
+fn sum_over_samples(signals: [List<F64>], directions: Matrix) -> List<BothSums> {
+  zero = Sums { pull: List.filled(signals.size, 0.0), slope: 0.0 }
+  var all = List.filled(directions.size, BothSums { even: zero, odd: zero })
   sample_count = (signals.first() else return all).size
-  var buffer = List.filled(block_size, 0.0)
+  var tanh_buffer = List.filled(block_size, 0.0), square_buffer = List.filled(block_size, 0.0)
   for start in 0..sample_count by block_size {
     end = min(start + block_size, sample_count)
-    edit output = buffer[..end - start]
+    edit tanhs = tanh_buffer[..end - start]
+    edit squares = square_buffer[..end - start]
     for index, edit sums in all {
-      output.fill(0.0)
+      tanhs.fill(0.0)
       for at, signal in signals {
-        matrix.add_scaled(edit output, directions[index][at], signal[start..end])
+        matrix.add_scaled(edit tanhs, directions[index][at], signal[start..end])
       }
 
-      for edit sample in output { sample = sample.tanh() }
-      sums.slope += F64(output.size) - math.dot(output, output)
-      for at, signal in signals { sums.pull[at] += math.dot(output, signal[start..end]) }
+      for edit sample in tanhs { sample = sample.tanh() }
+      for at, sample in tanhs { squares[at] = sample * sample }
+      sums.even.slope += math.sum_of(squares, square => 1.0 - square)
+      sums.odd.slope += math.sum_of(tanhs, tanh => 2.0 * tanh * (1.0 - tanh * tanh))
+      for at, signal in signals {
+        sums.even.pull[at] += math.dot(tanhs, signal[start..end])
+        sums.odd.pull[at] += math.dot(squares, signal[start..end])
+      }
     }
   }
 
@@ -150,11 +181,12 @@ fn distance(a: [F64], b: [F64]) -> F64 {
   math.sum_of_pairs(a, b, (x, y) => (x - y) * (x - y)).sqrt()
 }
 
-// Returns how many standard errors a white signal's contrast is from that of bell-shaped noise.
+// Returns how many standard errors a white signal's two contrasts are from a bell's.
 pub fn non_gaussianity(signal: [F64]) -> F64 {
   size = F64(signal.size)
-  contrast = math.sum_of(signal, sample => log_cosh(sample)) / size
-  (contrast - bell_contrast).abs() * size.sqrt() / bell_contrast_deviation
+  even = math.sum_of(signal, sample => log_cosh(sample)) / size - bell_log_cosh
+  odd = math.sum_of(signal, sample => sample - sample.tanh()) / size
+  (even / log_cosh_deviation).hypot(odd_weight * odd / tanh_deviation) * size.sqrt()
 }
 
 // cosh itself would overflow on a lone spike in a long recording.

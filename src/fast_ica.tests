@@ -9,28 +9,53 @@ fn settled_signals(outputs: [Output], white: Rows) -> Rows {
   mix(outputs.filter(output => output.is_settled).map(output => output.direction), white)
 }
 
-// The update as the textbook gives it, a sample at a time.
-fn plain_update(white: Rows, direction: [F64]) -> List<F64> {
+// The update as the textbook gives it for any g, a sample at a time.
+fn plain_update(
+  white: Rows,
+  direction: [F64],
+  g: fn(F64) -> F64,
+  slope: fn(F64) -> F64,
+) -> List<F64> {
   var next = List.filled(direction.size, 0.0)
   for at in 0..white[0].size {
     sample = white.map(signal => signal[at])
     y = dot(direction, sample)
-    for i, z in sample { next[i] += z * y.tanh() - direction[i] / y.cosh().powi(2) }
+    for i, z in sample { next[i] += z * g(y) - direction[i] * slope(y) }
   }
 
   next
 }
 
-test "a full step is the textbook's update, up to its sign" {
+fn tanh_slope(y: F64) -> F64 { 1.0 / y.cosh().powi(2) }
+
+test "a full step blends the textbook's two updates, each by how far it is from a bell's" {
   var rng = random.new(1)
   size = each(5, block_size - 1, block_size, 2 * block_size + 1)
   white = white_mixture(machines(edit rng, size), edit rng)
   start = random_start(3, edit rng)
   for at, next in moved(white, start, 1.0) {
-    plain = plain_update(white, start[at])
-    sign = dot(plain, start[at]).sign()
-    expect helpers.are_near(next, plain.map(factor => sign * factor), 1e-9)
+    even = plain_update(white, start[at], y => y.tanh(), y => tanh_slope(y))
+      .map(factor => factor / tanh_deviation)
+    odd = plain_update(white, start[at], y => y.tanh().powi(2), y => 2.0 * y.tanh() * tanh_slope(y))
+      .map(factor => factor / 3.0 / tanh_squared_deviation)
+    (a, b) = (dot(even, start[at]), dot(odd, start[at]))
+    expect helpers.are_near(next, mix([[a / a.hypot(b), b / a.hypot(b)]], [even, odd])[0], 1e-9)
   }
+}
+
+// Returns the mean of f over a bell, by summing over its density.
+fn bell_mean(f: fn(F64) -> F64) -> F64 {
+  points = List.filled_by(2001, at => F64(at - 1000) / 100.0)
+  points.map(x => f(x) * (-x * x / 2.0).exp()).sum() / math.tau.sqrt() / 100.0
+}
+
+test "the deviations of tanh and its square are a bell's" {
+  (square, along) = (bell_mean(x => x.tanh().powi(2)), bell_mean(x => x * x.tanh()))
+  expect tanh_deviation.is_near((square - along * along).sqrt(), 1e-12)
+  expect tanh_squared_deviation.is_near(
+    bell_mean(x => (x.tanh().powi(2) - square).powi(2)).sqrt(),
+    1e-12,
+  )
 }
 
 test "both flat and peaked sources are found" {
@@ -54,7 +79,7 @@ test "sources settle even among many channels of noise" {
 test "a restart escapes from the sum and difference of two machines that switch on and off" {
   var rng = random.new(6)
   sources =
-    [10, 13].map(period => List.filled_by(1300, at => if at % period < 3 { 1.0 } else { 0.0 }))
+    [10, 13].map(period => List.filled_by(1300, at => if at % period < 5 { 1.0 } else { 0.0 }))
   white = whitening.whiten(sources, 1e-6).signals
   half = F64(0.5).sqrt()
   start: Rows = [[half, half], [half, -half]]
@@ -161,12 +186,21 @@ expect run([], [], 200).is_empty()
 expect log_cosh(-0.7).is_near(F64(0.7).cosh().ln(), 1e-15)
 expect log_cosh(1000.0).is_near(999.306852819, 1e-9)
 
-test "the non-Gaussianity of bell-shaped noise has a mean square of 1" {
+// The even contrast adds 1, and the odd one, at a third of the weight, a ninth.
+test "the non-Gaussianity of bell-shaped noise has a mean square of 10/9" {
   var rng = random.new(4)
   squares = List.filled_by(1000, _ => {
     white = whitening.whiten(bell_shaped(edit rng, 1, 400), 1e-6).signals[0]
     non_gaussianity(white).powi(2)
   })
 
-  expect helpers.mean(squares).is_near(1.0, 0.15)
+  expect helpers.mean(squares).is_near(10.0 / 9.0, 0.15)
+}
+
+test "being lopsided counts for a third in the non-Gaussianity" {
+  sign = each(1.0, -1.0)
+  signal = [2.0, -0.5, -0.5, -0.5, -0.5].map(y => sign * y)
+  even = (helpers.mean(signal.map(y => y.cosh().ln())) - bell_log_cosh) / log_cosh_deviation
+  odd = helpers.mean(signal.map(y => y.tanh())) / tanh_deviation
+  expect non_gaussianity(signal).is_near((5.0 * (even * even + odd * odd / 9.0)).sqrt(), 1e-12)
 }
