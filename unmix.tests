@@ -97,6 +97,24 @@ test "of two sources that are equally strong, the one in the earlier channel com
   expect rows_are_near(separated(channels, seed: each(0..8)).signals(), channels, 1e-6)
 }
 
+// The sources swap parts halfway through, and their strengths differ only by what the seed leaves.
+test "strengths that tie don't leave the order to chance" {
+  var rng = random.new(16)
+  parts = bell_shaped(edit rng, 2, 100).map(part => part.map(sample => sample.powi(3)))
+  (near, far) = (rng.normal(), rng.normal())
+  channels = mix([[near, far], [far, near]], [parts[0] + parts[1], parts[1] + parts[0]])
+  options = Options { restarts: 3 }
+  (first, second) = (separated(channels, options, 0), separated(channels, options, each(1..4)))
+  expect rows_are_near(first.signals(), second.signals(), 1e-4)
+}
+
+// Both have a length of 5, and 5 + 0 / 2 is 3 + 4 / 2.
+test "weights of (5, 0) and (3, 4) don't leave the order to chance" {
+  channels = mix([[5.0, 3.0], [0.0, 4.0]], [[1.0, -1.0, 1.0, -1.0], [1.0, 1.0, -1.0, -1.0]])
+  (first, second) = (separated(channels), separated(channels, seed: each(0..10)))
+  expect rows_are_near(first.signals(), second.signals(), 1e-4)
+}
+
 test "equally strong sources are ordered by the sum of weights[i] / (i + 1)" (seed: u16) {
   var rng = random.new(seed)
   white = whitening.whiten(bell_shaped(edit rng, 4, 20), 1e-6).signals
