@@ -3,7 +3,6 @@
 ## Open questions
 - Should noise that recurs be called reliable? The spec rates a source by recurrence alone, and so does `is_reliable`. But restarts share their samples, so they can agree on a chance pattern in bell-shaped noise. `non_gaussianity()` shows that. It isn't part of the rating, since any cutoff would also reject real sources in short recordings.
 - Is a seeded generator what "the user supplies random numbers" means? The caller passes a `random.Rng`, and not a list, whose length they'd have to work out.
-- Should the order allow for strengths that are almost equal? It follows `strength()`, which is rounded. If two sources are exactly as strong, the last digits can round different ways, and the seed then decides their order. That happened in 16 of 200 recordings that were made exactly symmetric. A tolerance would mend it, as it does for signs, but a source could then have a greater `strength()` than the one before it, against rule 2.
 
 ## Rules that must always hold
 1. I never get more sources than I have independent channels. A copied, flat or summed channel adds none.
@@ -17,7 +16,8 @@
 - The sources all come from one restart: the one whose outputs recur most often in all of them. That restart counts among a source's recurrences, if its output settled there.
 - An output that's still turning by more than 0.01 radians a step when its restart ends hasn't settled, and matches nothing. That lowers the rating, and isn't a failure.
 - Weights within a millionth of the largest tie with it, and the first of them is the positive one.
-- Of sources that are equally strong, the first is the one with the larger sum of `weights[i] / (i + 1)`.
+- A source's strength is the greatest length of weights, among all the sources, that's within a millionth of its own. Of sources that are equally strong, the first is the one with the larger sum of `weights[i] / (i + π)`.
+- The order and signs follow from the weights that were found. If a recording is too short or noisy to fix those to a millionth, the seed can decide between two that are almost tied.
 - Channels that never vary, or that have one sample, give no sources and no failure.
 - A channel's units don't affect whether it's independent. Variation within 16 steps of its peak's last digit is rounding, whatever `noise_floor` is.
 - Channels are counted one at a time: next is the one that's least explained so far, or the earliest of several. So near `noise_floor`, reordering the channels can change the count.

@@ -51,7 +51,7 @@ demo/main.stet is a longer example that draws its signals. Build it with `stet b
 |-|-|
 | `signal` | Its samples, with mean 0 and variance 1. |
 | `weights` | How much of it is in each channel, in that channel's units. The largest is positive. |
-| `strength()` | The length of the weights, to about six digits. |
+| `strength()` | The length of the weights. Lengths within a millionth tie, and give the greater one. |
 | `matches` | For each restart, its correlation with the closest output that settled. |
 | `recurrences`, `stability()` | How many of the matches reach `min_correlation`, and the mean of them all. |
 | `is_reliable` | Whether the recurrences reach `required_restarts`. |
@@ -78,7 +78,7 @@ The restarts share the cores. On four cores with the default options, 16 channel
 ## What's proved
 These hold for every call that returns. That a call doesn't panic is only tested.
 - There are exactly `independent_channels` sources, or `max_sources` if that's fewer, and never more than there are channels. Counting the independent channels is only tested.
-- No source has a greater `strength()` than the one before it, and equally strong ones are ordered by their sum of `weights[i] / (i + 1)`. Working out the strength and that sum is only tested.
+- No source has a greater `strength()` than the one before it, and equally strong ones are ordered by their sum of `weights[i] / (i + π)`. A strength is at most a millionth above the length of the weights, and never below it. Working out that length and that sum, and that close lengths do tie, is only tested.
 - A source's largest weight is zero or more. Of weights within a millionth of the largest, it's the first that counts. That it's above zero, and that the signal is turned over with the weights, is only tested.
 - A source has a match for each restart, and is reliable exactly when the required number of them reach `min_correlation`.
 - In the step that runs the restarts, each start gives its own match, which is from 0 to 1, and is with the closest output that settled. The proof starts from the list of starts. Drawing those, judging what has settled, working out a correlation and choosing the most typical restart are only tested.
@@ -90,7 +90,7 @@ These hold for every call that returns. That a call doesn't panic is only tested
 
 ## What's only tested
 - Keeping all sources rebuilds each channel, apart from what's reported as discarded, to within 1e-12 of its peak (as a root mean square). Leaving one out removes that source and nothing else.
-- Known sources and their weights are recovered, in the same order and with the same signs from any seed tried. NOTES.md has an exception, for sources that are exactly as strong as each other.
+- Known sources and their weights are recovered, in the same order and with the same signs from any seed tried, even when they're exactly as strong as each other. NOTES.md says when a seed can still matter.
 - On/off machines are recovered whether they run 5% of the time or 95%, and so is a motor that turns in step with the hum.
 - Flat, copied and summed channels add no source, and the count agrees with an exact rank on small whole numbers. It changes at `noise_floor` and at the limit of rounding, and doesn't depend on a channel's units.
 - The restarts have different starts, which favor no orientation. The matches, `stability()` and the choice of restart agree with a model that runs the restarts one at a time and correlates their samples.

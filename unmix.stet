@@ -17,10 +17,6 @@ import ./src/whitening { Whitened }
 // this leaves room for that in an F64.
 pub const max_magnitude = 1e300
 
-// Strengths are compared to this many bits, which is about six digits. Their last digits vary with
-// the random numbers, and mustn't decide a tie.
-const compared_bits = 20
-
 pub type Positive = Int where it >= 1
 pub type MinCorrelation = stability.MinCorrelation
 
@@ -69,24 +65,30 @@ InputError is Shown {
   }
 }
 
-pub data Source {
+pub type Source {
   // It has mean 0 and variance 1.
-  signal: List<F64>,
+  pub signal: List<F64>,
 
   // How much of the signal is in each channel, in that channel's units. The largest is positive.
-  weights: List<F64>,
+  pub weights: List<F64>,
 
   // For each restart, the correlation between this source and the closest output that settled.
-  matches: List<F64>,
+  pub matches: List<F64>,
 
   // How many of those matches reach min_correlation.
-  recurrences: Size,
-  is_reliable: Bool,
+  pub recurrences: Size,
+  pub is_reliable: Bool,
+
+  // The last digits of a length vary with the random numbers, and mustn't decide the order. So
+  // sources whose weights' lengths tie all hold the greatest of those here.
+  tied_length: F64,
 }
 
-// The length of the weights, to about six digits. Its square is the variance that the source adds
-// to all the channels.
-pub fn Source.strength(self) -> F64 { rounded(matrix.length(@weights)) }
+Source is Equal
+
+// The length of the weights, to a millionth. Its square is the variance that the source adds to all
+// the channels.
+pub fn Source.strength(self) -> F64 { @tied_length }
 
 // The mean of the matches, which is 1 if every restart found exactly this source.
 pub fn Source.stability(self) -> F64 { math.sum(@matches) / F64(@matches.size) }
@@ -198,6 +200,10 @@ pub fn separate(
   }
 
   claim if succeeds {
+    every source in result.sources { has_true_strength(source) }
+  }
+
+  claim if succeeds {
     every at in 1..result.sources.size { may_precede(result.sources[at - 1], result.sources[at]) }
   }
 
@@ -265,6 +271,7 @@ fn rated_sources(whitened: Whitened, starts: [Matrix], options: Options) -> List
   }
 
   claim every source in result { follows_sign_convention(source.weights) }
+  claim every source in result { has_true_strength(source) }
   claim if starts.size == options.restarts {
     every source in result { is_rated_fairly(source, options) }
   }
@@ -274,16 +281,19 @@ fn rated_sources(whitened: Whitened, starts: [Matrix], options: Options) -> List
   })
 
   typical = restarts[stability.most_typical(restarts, options.min_correlation)]
-  typical.map(output => rated_source(output.direction, whitened, restarts, options))
+  lengths = typical.map(output => matrix.length(matrix.blend(output.direction, whitened.weights)))
+  typical.map(output => rated_source(output.direction, whitened, restarts, lengths, options))
 }
 
 fn rated_source(
   direction: [F64],
   whitened: Whitened,
   restarts: [List<Output>],
+  all_lengths: [F64],
   options: Options,
 ) -> Source {
   claim follows_sign_convention(result.weights)
+  claim has_true_strength(result)
   claim result.matches.size == restarts.size and every at, outputs in restarts {
     result.matches[at] == stability.best_match(direction, outputs)
   }
@@ -299,25 +309,23 @@ fn rated_source(
     weights = weights.map(weight => -weight)
   }
 
+  tied_length = matrix.greatest_tie(matrix.length(weights), all_lengths)
   Source {
     signal,
     weights,
     matches,
     recurrences,
     is_reliable: recurrences >= options.required_recurrences(),
+    tied_length,
   }
 }
 
-// It orders sources that are equally strong, by counting their earlier weights for more.
+// It orders sources that are equally strong, by counting their earlier weights for more. With a
+// whole number in place of pi, different round weights could have the same total.
 fn lean_to_first(weights: [F64]) -> F64 {
   var total = 0.0
-  for at, weight in weights { total += weight / F64(at + 1) }
+  for at, weight in weights { total += weight / (F64(at) + math.pi) }
   total
-}
-
-fn rounded(value: F64) -> F64 {
-  (fraction, exponent) = value.frexp()
-  fraction.ldexp(compared_bits).round().ldexp(exponent - compared_bits)
 }
 
 fn Options.required_recurrences(self) -> Int {
@@ -344,6 +352,11 @@ spec fn is_rated_fairly(source: Source, options: Options) -> Bool {
   source.matches.size == options.restarts
     and source.recurrences == found
     and source.is_reliable == is_enough
+}
+
+spec fn has_true_strength(source: Source) -> Bool {
+  (strength, length) = (source.strength(), matrix.length(source.weights))
+  identical(strength, length) or 0.999999 * strength <= length < strength
 }
 
 spec fn may_precede(earlier: Source, later: Source) -> Bool {

@@ -84,12 +84,17 @@ test "weights that tie don't leave the sign to chance, whatever their size" {
   expect are_near(source.weights, [size, -size], 1e-6 * size)
 }
 
+fn have_strength_of_1(sources: [Source]) -> Bool {
+  strength = sources[0].strength()
+  strength.is_near(1.0, 1e-12) and sources.all(source => source.strength() == strength)
+}
+
 test "sources that are equally strong don't leave the order to chance" (seed: u16) {
   // Channels that are already white hold every source with a strength of 1.
   white = whitening.whiten(mix(mixing, true_sources(300)), 1e-6).signals
   (first, second) = (separated(white), separated(white, seed: seed))
   expect rows_are_near(first.signals(), second.signals(), 1e-4)
-  expect second.sources.all(source => source.strength() == 1.0)
+  expect have_strength_of_1(second.sources)
 }
 
 test "of two sources that are equally strong, the one in the earlier channel comes first" {
@@ -115,48 +120,45 @@ test "weights of (5, 0) and (3, 4) don't leave the order to chance" {
   expect rows_are_near(first.signals(), second.signals(), 1e-4)
 }
 
-test "equally strong sources are ordered by the sum of weights[i] / (i + 1)" (seed: u16) {
+test "equally strong sources are ordered by the sum of weights[i] / (i + pi)" (seed: u16) {
   var rng = random.new(seed)
   white = whitening.whiten(bell_shaped(edit rng, 4, 20), 1e-6).signals
   sources = separated(white, Options { restarts: 1, max_iterations: 2 }, seed).sources
-  expect sources.size == 4 and sources.all(source => source.strength() == 1.0)
+  expect sources.size == 4 and have_strength_of_1(sources)
 
-  leans = sources.map(source => helpers.dot(source.weights, [1.0, 0.5, 1.0 / 3.0, 0.25]))
+  factors = [0.0, 1.0, 2.0, 3.0].map(i => 1.0 / (i + math.pi))
+  leans = sources.map(source => helpers.dot(source.weights, factors))
   expect leans.reversed().is_sorted()
 }
 
-expect lean_to_first([1.0, -20.0, 300.0, 4000.0, 50_000.0]) == 11_091.0
-
-fn source_with(weights: [F64]) -> Source {
-  Source { signal: [], weights, matches: [], recurrences: 0, is_reliable: false }
-}
+expect lean_to_first([math.pi, -20.0 * (1.0 + math.pi), 300.0 * (2.0 + math.pi)])
+  .is_near(281.0, 1e-12)
 
 test "a strength is the length of the weights, to a millionth" (seed: u16) {
   var rng = random.new(seed)
   weights = bell_shaped(edit rng, 1, 1 + rng.below(6))[0]
   scale = each(1e-300, 1.0, 1e299)
   length = helpers.dot(weights, weights).sqrt() * scale
-  expect source_with(weights.map(weight => weight * scale))
-    .strength()
-    .is_near(length, 1e-6 * length)
+  source = separated(weights.map(weight => [weight * scale, -weight * scale])).sources[0]
+  expect source.strength().is_near(length, 1e-6 * length)
 }
 
-test "a strength ignores differences beyond about six digits" {
-  expect source_with([1.0 + 9e-7]).strength() == 1.0 and source_with([1.0 + 1e-6]).strength() > 1.0
+test "strengths tie within a millionth, at any scale" {
+  (scale, ratio) = (each(1e-300, 1.0, 1.2345678, 1e299), each(1.0 + 9e-7, 1.0 + 1.1e-6))
+  switches: Rows = [[1.0, -1.0, 1.0, -1.0], [1.0, 1.0, -1.0, -1.0]]
+  sources = separated(mix([[scale, 0.0], [0.0, scale * ratio]], switches)).sources
+  is_tie = ratio < 1.0 + 1e-6
+  expect (sources[0].strength() == sources[1].strength()) == is_tie
+  expect correlation(sources[0].signal, switches[if is_tie { 0 } else { 1 }]) > 0.9999
 }
 
 test "a source with a NaN or an infinity in it doesn't pass for finite" {
-  (good, bad) = (source_with([1.0]), [1.0, each(F64.nan(), -F64.infinity())])
+  (good, bad) = (separated([[1.0, -1.0]]).sources[0], [1.0, each(F64.nan(), -F64.infinity())])
   expect good.is_finite()
   expect not Source { ..good, signal: bad }.is_finite()
   expect not Source { ..good, weights: bad }.is_finite()
   expect not Source { ..good, matches: bad }.is_finite()
-}
-
-test "rounding keeps about six digits at any scale" {
-  scale = each(1e-300, 1.0, 1e300)
-  expect rounded(1.2345678 * scale).is_near(1.2345678 * scale, 1.3e-6 * scale)
-  expect rounded(1.0 - 1e-9) == 1.0 and rounded(1.0 + 1e-9) == 1.0 and rounded(0.0) == 0.0
+  expect not Source { ..good, tied_length: bad[1] }.is_finite()
 }
 
 test "more sensors than sources give no more sources" {

@@ -9,8 +9,9 @@ import math
 import random
 import ./matrix { Matrix }
 
-// The iterations end early once no output wants to turn further than this, in radians.
-const converged_turn = 1e-6
+// The iterations end early once no output wants to turn further than this, in radians. What's left
+// depends on the start, so it has to be far below the millionth within which weights tie.
+const converged_turn = 1e-9
 
 // An output has settled if it ends up wanting to turn no further than this. It's looser than
 // converged_turn, because outputs that hold only noise may wander forever, and nudge the others.

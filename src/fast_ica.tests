@@ -141,7 +141,7 @@ test "a restart on clear sources goes on until a further step would change nothi
   white = white_mixture(machines(edit rng, 300), edit rng)
   found = run(white, random_start(3, edit rng), 200).map(output => output.direction)
   expect matrix.nearest_rotation(moved(white, found, 1.0)) is some(next)
-    and helpers.rows_are_near(next, found, 1e-6)
+    and helpers.rows_are_near(next, found, 1e-9)
 }
 
 test "even blends are split wherever they are, but only if both have settled" {

@@ -66,6 +66,18 @@ pub spec fn is_leading(values: [F64], leader: Int) -> Bool {
     }
 }
 
+// Returns the greatest of the lengths that this one ties with, or this one if none is greater.
+pub fn greatest_tie(own: F64, lengths: [F64]) -> F64 {
+  claim identical(result, own) or 0.999999 * result <= own < result
+
+  var greatest = own
+  for other in lengths {
+    if other > greatest and own >= tie_ratio * other { greatest = other }
+  }
+
+  greatest
+}
+
 pub simd fn add_scaled(edit total: [F64], factor: F64, values: [F64]) {
   require total.size == values.size
   claim every at in 0..total.size { identical(total[at], (old total)[at] + factor * values[at]) }

@@ -9,6 +9,8 @@ expect product([[1.0, 2.0], [0.0, -1.0]], [[1.0, 0.0, 2.0], [3.0, 1.0, 0.0]])
 expect transposed([[1.0, 2.0, 3.0], [4.0, 5.0, 6.0]]) == [[1.0, 4.0], [2.0, 5.0], [3.0, 6.0]]
 expect peak([1.0, -3.0, 2.0]) == 3.0
 expect leading([0.5, 1.0, -1.000000001]) == 1 and leading([0.5, 1.0, -1.00001]) == 2
+expect greatest_tie(1.0, [0.5, 1.0000009, 1.0000002, 1.0000011]) == 1.0000009
+expect greatest_tie(1.0, [0.9999999, 2.0]) == 1.0
 expect length([3e300, -4e300]).is_near(5e300, 1e286)
 expect length([3e-300, -4e-300]).is_near(5e-300, 1e-314)
 

@@ -3,7 +3,7 @@
 
 import random
 import unmix { Options }
-import ../src/helpers { Rows, dot, mix, rows_are_near }
+import ../src/helpers { Rows, are_near, correlation, dot, mix, rows_are_near }
 
 fn signals_of(channels: Rows, seed: Int) -> Rows {
   var rng = random.new(seed)
@@ -31,10 +31,29 @@ test "any two sources with small whole weights of one length keep their order an
 
 // The two sources swap parts halfway through, so they're exactly as strong, but the iterations
 // only creep up on them.
-test "two like machines between two like sensors keep their order and signs" (seed: u32) {
+fn like_machines(seed: Int) -> Rows {
   var rng = random.new(seed)
   a = List.filled_by(100, _ => rng.normal().powi(3))
   b = List.filled_by(100, _ => rng.normal().powi(3))
   (near, far) = (rng.normal(), rng.normal())
-  check_seeds_agree(mix([[near, far], [far, near]], [a + b, b + a]))
+  mix([[near, far], [far, near]], [a + b, b + a])
+}
+
+test "two like machines between two like sensors keep their order and signs" {
+  channels = like_machines(each(0..200))
+  first = signals_of(channels, 0)
+  for at, signal in signals_of(channels, each(1..4)) {
+    expect correlation(signal, first[at]) > 0.99999999
+  }
+}
+
+// About one of these short recordings in 300 fits several rotations almost equally well, as the
+// second one here does. Seeds then find different sources, which no order could line up.
+test "seeds that find the same like machines give them the same order and signs" (seed: u32) {
+  channels = like_machines(each<Int>(seed, 1_350_411_263))
+  (first, second) = (signals_of(channels, 0), signals_of(channels, each(1..4)))
+  either_way = second + second.map(signal => signal.map(sample => -sample))
+  if first.all(signal => either_way.any(other => are_near(signal, other, 1e-7))) {
+    expect rows_are_near(first, second, 1e-7)
+  }
 }
