@@ -109,6 +109,15 @@ test "a direction is as strong as the length of its weights, and not the largest
   expect are_near(whitened.discarded, [5.0, 0.0, 0.0], 1e-12)
 }
 
+test "a channel in far larger units doesn't decide which of the others is dropped" {
+  var rng = random.new(each(0..10))
+  signals = whiten(bell_shaped(edit rng, 3, 20), 1e-6).signals
+  channels = mix([[1.0, 5.0, 0.0], [1.0, 0.0, 2.0], [1e20, 0.0, 0.0]], signals)
+  var whitened = whiten(channels, 1e-6)
+  whitened.keep_strongest(2)
+  expect are_near(whitened.discarded[..2], [0.0, 2.0], 1e-9)
+}
+
 test "what's reported as discarded is what's missing" (seed: u32, sensors: Count, kept: Count) {
   var rng = random.new(seed)
   channels = mix(bell_shaped(edit rng, sensors, 6), bell_shaped(edit rng, 6, 40))
