@@ -118,6 +118,42 @@ test "a channel in far larger units doesn't decide which of the others is droppe
   expect are_near(whitened.discarded[..2], [0.0, 2.0], 1e-9)
 }
 
+type Digits = Int where 0 <= it <= 140
+
+// Each source has its own channels, so the sources are the principal components.
+test "the strongest are kept, whatever their sizes" (seed: u32, digits: [Digits; 4], kept: Count) {
+  var rng = random.new(seed)
+  signals = whiten(bell_shaped(edit rng, 4, 20), 1e-6).signals
+  sizes = List.filled_by(4, at => F64(at + 1) * F64(10).powi(digits[at]))
+  var whitened =
+    whiten(List.filled_by(4, at => signals[at].map(sample => sizes[at] * sample)), 1e-6)
+  whitened.keep_strongest(kept)
+  for at, size in sizes {
+    is_kept = sizes.count(other => other > size) < kept
+    expect (whitened.discarded[at] / size).is_near(if is_kept { 0.0 } else { 1.0 }, 1e-9)
+  }
+}
+
+// A channel that dwarfs the rest is the first component, and how far it dwarfs them doesn't matter.
+test "a huge channel's size doesn't change what's dropped" (
+  seed: u32,
+  digits: Digits,
+  kept: Count,
+) {
+  var rng = random.new(seed)
+  (channels, huge) = (bell_shaped(edit rng, 7, 20), rng.below(7))
+  [modest, extreme] = [9, 9 + digits].map(power => {
+    var scaled = copy channels
+    for edit sample in scaled[huge] { sample *= F64(10).powi(power) }
+    var whitened = whiten(scaled, 1e-6)
+    whitened.keep_strongest(kept)
+    whitened.discarded.remove(huge)
+    whitened.discarded
+  }) else panic("there are two powers")
+
+  expect are_near(extreme, modest, 1e-9)
+}
+
 test "what's reported as discarded is what's missing" (seed: u32, sensors: Count, kept: Count) {
   var rng = random.new(seed)
   channels = mix(bell_shaped(edit rng, sensors, 6), bell_shaped(edit rng, 6, 40))
