@@ -21,4 +21,5 @@
 - Channels that never vary, or that have one sample, give no sources and no failure.
 - A channel's units don't affect whether it's independent. Variation within 16 steps of its peak's last digit is rounding, whatever `noise_floor` is.
 - Channels are counted one at a time: next is the one that's least explained so far, or the earliest of several. So near `noise_floor`, reordering the channels can change the count.
+- `max_sources` may keep the wrong ones among components that are over 1e150 times weaker than the strongest. `discarded` still says what was lost.
 - A channel keeps its mean whichever sources are left out. Naming a source twice leaves it out once.

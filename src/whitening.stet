@@ -87,7 +87,11 @@ pub fn Whitened.keep_strongest(edit self, count: Size) {
   // The weights are scaled to at most 1, since finding their axes squares them.
   (_, exponent) = matrix.peak(@weights.map(row => matrix.peak(row))).frexp()
   axes = matrix.axes(@weights.map(row => row.map(weight => weight.ldexp(-exponent))))
-  directions = axes.rotation.sorted_by(row => -matrix.length(matrix.blend(row, @weights)))
+
+  // The turned rows give the strengths. Blending the weights again would leave a large channel's
+  // rounding errors in each, and those can outweigh a small channel.
+  order = List.filled_by(@signals.size, at => at).sorted_by(at => -matrix.length(axes.rows[at]))
+  directions = order.map(at => axes.rotation[at])
 
   for dropped in matrix.product(directions[count..], @weights) {
     for channel, weight in dropped { @discarded[channel] = @discarded[channel].hypot(weight) }
