@@ -167,6 +167,10 @@ test "more sensors than sources give no more sources" {
   expect separation.independent_channels == 3 and separation.sources.size == 3
 }
 
+test "the largest max_sources is no limit" {
+  expect separated([[1.0, 3.0]], Options { max_sources: Int.max_value() }).sources.size == 1
+}
+
 // The first channel leaves this fraction of the second one's standard deviation unexplained.
 fn pair_apart_by(fraction: F64) -> Rows {
   signals: Rows = [[1.0, -1.0, 1.0, -1.0], [1.0, 1.0, -1.0, -1.0]]
