@@ -92,6 +92,23 @@ test "mixtures in any units" (sources: Few, sensors: Few, length: Length, settin
   expect check_rules(channels, settings) <= sources
 }
 
+// The restarts are left out, since each takes memory. These channels converge in a few iterations.
+data Limits { required: unmix.Positive, sources: unmix.Positive, iterations: unmix.Positive }
+
+test "any limits that their types allow get an answer or a refusal" (seed: u32, limits: Limits) {
+  var rng = random.new(seed)
+  channels: Rows = [[3.0, -1.0, 1.0, -3.0], [1.0, 1.0, -1.0, -1.0]]
+  options = Options { max_sources: limits.sources, max_iterations: limits.iterations }
+  expect unmix.separate(channels, edit rng, options).sources.size == min(limits.sources, 2)
+
+  demanding = Options { ..options, required_restarts: limits.required }
+  if limits.required > options.restarts {
+    expect unmix.separate(channels, edit rng, demanding) fails :too_few_restarts
+  } else {
+    expect unmix.separate(channels, edit rng, demanding) succeeds
+  }
+}
+
 // In a repeating signal, the rounding errors of a long sum don't cancel out.
 test "a million samples add no source and lose no accuracy" {
   set_time_limit(120s)
