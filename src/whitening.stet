@@ -79,7 +79,8 @@ pub fn whiten(channels: [List<F64>], noise_floor: F64) -> Whitened {
 
 // Keeps the `count` directions that hold most of the channels' variance, which are their principal
 // components, and counts the others as discarded.
-pub fn Whitened.keep_strongest(edit self, count: Size) {
+pub fn Whitened.keep_strongest(edit self, count: Int) {
+  require count >= 1
   claim @signals.size == min(count, old @signals.size)
 
   if @signals.size <= count { return }
