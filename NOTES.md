@@ -1,7 +1,8 @@
 # Notes
 
 ## Open questions
-- Should noise that recurs be called reliable? The spec rates a source by recurrence alone, and so does `is_reliable`. But restarts share their samples, so they can agree on a chance pattern in bell-shaped noise. `non_gaussianity()` shows that. It isn't part of the rating, since any cutoff would also reject real sources in short recordings.
+- Should noise that recurs be called reliable? The spec rates a source by recurrence alone, and so does `is_reliable`. But restarts share their samples, so they can agree on a chance pattern in bell-shaped noise. That's common: of pure noise, every source was called reliable with 1 channel, about two thirds with 4, and a twentieth with 12. `non_gaussianity()` shows it. It isn't part of the rating, since any cutoff would also reject real sources in short recordings.
+- Do sources that come and go symmetrically have to be separated? Both contrasts take a signal for a bell if it's symmetric and quiet a little over half of the time. Of 10 pairs that were +1 or -1 for 40% of the time and else 0, 3 came back as reliable blends. A third contrast might mend that, but would cost time, and each one gives machines that run in step another way to be blended.
 - Is a seeded generator what "the user supplies random numbers" means? The caller passes a `random.Rng`, and not a list, whose length they'd have to work out.
 
 ## Rules that must always hold
@@ -13,13 +14,14 @@
 6. Bad input is refused with a reason. It never comes back as NaN or infinity.
 
 ## Other rules
-- The sources all come from one restart: the one whose outputs recur most often in all of them. That restart counts among a source's recurrences, if its output settled there.
+- The sources all come from one restart: the one whose outputs recur most often in all of them. That restart counts among a source's recurrences, if its output settled there and `min_correlation` isn't within rounding of 1.
 - An output that's still turning by more than 0.01 radians a step when its restart ends hasn't settled, and matches nothing. That lowers the rating, and isn't a failure.
 - Weights within a millionth of the largest tie with it, and the first of them is the positive one.
 - A source's strength is the greatest length of weights, among all the sources, that's within a millionth of its own. Of sources that are equally strong, the first is the one with the larger sum of `weights[i] / (i + π)`.
 - The order and signs follow from the weights that were found. If a recording is too short or noisy to fix those to a millionth, the seed can decide between two that are almost tied.
 - Channels that never vary, or that have one sample, give no sources and no failure.
-- A channel's units don't affect whether it's independent. Variation within 16 steps of its peak's last digit is rounding, whatever `noise_floor` is.
+- Variation within 16 steps of the last digit of a channel's peak is rounding, whatever `noise_floor` is. A channel's units can move that limit by a factor of 2, and otherwise don't affect whether it's independent.
 - Channels are counted one at a time: next is the one that's least explained so far, or the earliest of several. So near `noise_floor`, reordering the channels can change the count.
 - `max_sources` may keep the wrong ones among components that are over 1e150 times weaker than the strongest. `discarded` still says what was lost.
+- `restarts` has no upper limit, so a huge one runs out of memory or time.
 - A channel keeps its mean whichever sources are left out. Naming a source twice leaves it out once.

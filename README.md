@@ -38,7 +38,7 @@ sample 5 was -1.7, and is -2.2
 demo/main.stet is a longer example that draws its signals. Build it with `stet build demo/main.stet -o tmp/demo`, and run `tmp/demo`.
 
 ## What you get
-`separate(channels, edit rng, options)` takes a list of samples for each sensor. The same channels and seed give the same answer. It fails with an `InputError` if there are no samples, the channels differ in length, a sample isn't a number within ±1e300, or more restarts are required than are run.
+`separate(channels, edit rng, options)` takes a list of samples for each sensor. The same channels and seed give the same answer. It fails with an `InputError` if there are no samples, the channels differ in length, a sample isn't a number within ±1e300, or `required_restarts` is set higher than `restarts`.
 
 | A `Separation` has | Which is |
 |-|-|
@@ -62,7 +62,7 @@ Pass options as in `unmix.Options { restarts: 20, max_sources: 3 }`. Their types
 | Option | Default | What it sets |
 |-|-|-|
 | `restarts` | 10 | How many random starts are run. |
-| `required_restarts` | 4/5 of them, and at least 2 | How many have to find a reliable source. |
+| `required_restarts` | 4/5 of them, and at least 2 | How many have to find a reliable source. So by default, one restart makes nothing reliable. |
 | `min_correlation` | 0.95 | How close a match counts as finding it, from 0.71 to under 1. |
 | `max_sources` | No limit | How many of the strongest principal components are retained. It compares the channels in their own units. |
 | `noise_floor` | 1e-6 | The fraction of a channel's standard deviation that the channels already counted must leave unexplained, for it to be independent. It's from 1e-9 to under 1. |
@@ -72,8 +72,10 @@ Pass options as in `unmix.Options { restarts: 20, max_sources: 3 }`. Their types
 - The sources have to reach all sensors at the same time, with no echoes, and there can't be more of them than sensors.
 - Real sensors add noise of their own, so every channel is independent, and the spare sources hold noise. If you know how many sources there are, set `max_sources`, which is also much faster.
 - No method of this kind can tell two bell-shaped sources apart. Every restart sees the same samples, so a chance pattern in such noise can recur, and be called reliable. Its `non_gaussianity()` gives it away: white noise seldom scores over twice the square root of the number of sources.
+- Some symmetric sources look like a bell to this method though they aren't, such as a vibration that's on about half of the time. Two of them can come back as blends that are called reliable, usually with a low `non_gaussianity()`.
+- Sources that run in step, such as a tone and its harmonics, aren't independent. Two tones are told apart, but with more, or with other shapes, they may be rated unreliable or come back as reliable blends.
 
-The restarts share the cores. On four cores with the default options, 16 channels of 100,000 samples take about 1 second, 16 of a million 14 seconds, and 64 of 100,000 about 40. bench/main.stet measures that.
+The restarts share the cores. On four cores with the default options, 16 channels of 100,000 samples take about 1 second, 16 of a million about 8, and 64 of 100,000 about 25. bench/main.stet measures that.
 
 ## What's proved
 These hold for every call that returns. That a call doesn't panic is only tested.
@@ -89,10 +91,11 @@ These hold for every call that returns. That a call doesn't panic is only tested
 `separate` panics before it would return a NaN or an infinity, or signals and weights of the wrong length. No input is known to cause that. The proofs of order, sign and rebuilding rely on these checks. Other indexes and lengths are checked where they aren't proved.
 
 ## What's only tested
-- Keeping all sources rebuilds each channel, apart from what's reported as discarded, to within 1e-12 of its peak (as a root mean square). Leaving one out removes that source and nothing else.
+- Keeping all sources rebuilds each channel, apart from what's reported as discarded, to within 1e-12 of its peak (as a root mean square). A peak under 2e-308 counts as that, since smaller numbers have fewer digits. Leaving one out removes that source and nothing else.
 - Known sources and their weights are recovered, in the same order and with the same signs from any seed tried, even when they're exactly as strong as each other. NOTES.md says when a seed can still matter.
-- On/off machines are recovered whether they run 5% of the time or 95%, and so is a motor that turns in step with the hum.
-- Flat, copied and summed channels add no source, and the count agrees with an exact rank on small whole numbers. It changes at `noise_floor` and at the limit of rounding, and doesn't depend on a channel's units.
+- On/off machines are recovered whether they run 5% of the time or 95%, and so is a pure tone at 1/2, 3/2, 2 or 3 times the hum's frequency.
+- `max_sources` keeps the strongest components, for channels whose units are up to 1e140 apart.
+- Flat, copied and summed channels add no source, and the count agrees with an exact rank on small whole numbers. It changes at `noise_floor` and at the limit of rounding, and away from that limit it doesn't depend on a channel's units.
 - The restarts have different starts, which favor no orientation. The matches, `stability()` and the choice of restart agree with a model that runs the restarts one at a time and correlates their samples.
 - The sources are uncorrelated and the rebuilt channels are finite, for samples from the smallest F64 to 1e300.
 - `non_gaussianity()` has the scale that's given above.
