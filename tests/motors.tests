@@ -3,12 +3,17 @@
 import math
 import random
 import unmix { Source }
-import ../src/helpers { Rows, correlation, mix }
+import ../src/helpers { Rows, bell_shaped, correlation, mix }
 
 const length = 8000
 const two_sensors: Rows = [[1.0, 0.6], [0.4, 1.0]]
 
+// In radians a sample. None is a simple multiple of another, so the motors aren't in step.
+const speeds = [0.83, 0.47, 0.293, 1.131]
+
 type Shape = sine | square | sawtooth
+type Percent = Int where 10 <= it <= 90
+type Several = Int where 2 <= it <= 4
 
 fn Shape.at(self, angle: F64) -> F64 {
   match self {
@@ -18,13 +23,32 @@ fn Shape.at(self, angle: F64) -> F64 {
   }
 }
 
-// The speed is in radians a sample.
 fn regular_motor(shape: Shape, speed: F64, on_for: Int, period: Int) -> List<F64> {
   List.filled_by(length, at => if at % period < on_for { shape.at(speed * F64(at)) } else { 0.0 })
 }
 
-fn Source.is_recovery_of(self, motor: [F64]) -> Bool {
-  @is_reliable and correlation(@signal, motor).abs() >= 0.98
+// Its spells on and off are irregular.
+fn motor(shape: Shape, speed: F64, percent_on: Percent, edit rng: random.Rng) -> List<F64> {
+  var samples = List<F64>(), is_on = rng.chance(0.5)
+  while samples.size < length {
+    percent = if is_on { percent_on } else { 100 - percent_on }
+    for _ in 0..percent * (150 + rng.below(301)) / 100 {
+      samples.push(if is_on { shape.at(speed * F64(samples.size)) } else { 0.0 })
+    }
+
+    is_on = not is_on
+  }
+
+  samples[..length]
+}
+
+fn Source.is_recovery_of(self, machine: [F64]) -> Bool {
+  @is_reliable and correlation(@signal, machine).abs() >= 0.98
+}
+
+fn check_recovered(machines: Rows, mixing: Rows, edit rng: random.Rng) {
+  sources = unmix.separate(mix(mixing, machines), edit rng).sources
+  expect machines.all(machine => sources.any(source => source.is_recovery_of(machine)))
 }
 
 test "two motors that each run 60% of the time are told apart" {
@@ -37,6 +61,23 @@ test "two motors that each run 60% of the time are told apart" {
 test "two sawtooth motors that each run 68% of the time are told apart" {
   motors = [regular_motor(:sawtooth, 0.83, 204, 300), regular_motor(:sawtooth, 0.47, 476, 700)]
   var rng = random.new(1)
-  sources = unmix.separate(mix(two_sensors, motors), edit rng).sources
-  expect motors.all(motor => sources.any(source => source.is_recovery_of(motor)))
+  check_recovered(motors, two_sensors, edit rng)
+}
+
+test "a pair of like motors is recovered, whatever their shape and however much they run" {
+  (shape, percent_on) = (each(Shape.all), 10 + 2 * each(0..=40))
+  var rng = random.new(percent_on)
+  motors = speeds[..2].map(speed => motor(shape, speed, percent_on, edit rng))
+  check_recovered(motors, two_sensors, edit rng)
+}
+
+// Drawn numbers lean toward the ends of their ranges, and the hard shares are in the middle, so the
+// seed chooses those.
+test "any motors are recovered, from any sensors" (seed: u32, count: Several) {
+  var rng = random.new(seed)
+  motors = speeds[..count].map(speed => {
+    motor(Shape.all[rng.below(3)], speed, 10 + rng.below(81), edit rng)
+  })
+
+  check_recovered(motors, bell_shaped(edit rng, count + 1, count), edit rng)
 }
