@@ -2,7 +2,6 @@
 
 ## Open questions
 - Should noise that recurs be called reliable? The spec rates a source by recurrence alone, and so does `is_reliable`. But restarts share their samples, so they can agree on a chance pattern in bell-shaped noise. That's common: of pure noise, every source was called reliable with 1 channel, about two thirds with 4, and a twentieth with 12. `non_gaussianity()` shows it. It isn't part of the rating, since any cutoff would also reject real sources in short recordings.
-- Do sources that come and go symmetrically have to be separated? Both contrasts take a signal for a bell if it's symmetric and quiet a little over half of the time. Of 10 pairs that were +1 or -1 for 40% of the time and else 0, 3 came back as reliable blends. A third contrast might mend that, but would cost time, and each one gives machines that run in step another way to be blended.
 - Is a seeded generator what "the user supplies random numbers" means? The caller passes a `random.Rng`, and not a list, whose length they'd have to work out.
 
 ## Rules that must always hold

@@ -55,7 +55,7 @@ demo/main.stet is a longer example that draws its signals. Build it with `stet b
 | `matches` | For each restart, its correlation with the closest output that settled. |
 | `recurrences`, `stability()` | How many of the matches reach `min_correlation`, and the mean of them all. |
 | `is_reliable` | Whether the recurrences reach `required_restarts`. |
-| `non_gaussianity()` | How many standard errors it is from bell-shaped noise, by being flat or peaked and, at a third of the weight, by being lopsided. |
+| `non_gaussianity()` | How many standard errors it is from bell-shaped noise, by being flat or peaked and, at a third of the weight each, by being lopsided or resting at its mean. |
 
 Pass options as in `unmix.Options { restarts: 20, max_sources: 3 }`. Their types hold their ranges, so check a number from outside first, as with `unmix.Positive.of(n)`.
 
@@ -66,13 +66,12 @@ Pass options as in `unmix.Options { restarts: 20, max_sources: 3 }`. Their types
 | `min_correlation` | 0.95 | How close a match counts as finding it, from 0.71 to under 1. |
 | `max_sources` | No limit | How many of the strongest principal components are retained. It compares the channels in their own units. |
 | `noise_floor` | 1e-6 | The fraction of a channel's standard deviation that the channels already counted must leave unexplained, for it to be independent. It's from 1e-9 to under 1. |
-| `max_iterations` | 200 | The most iterations in a restart, and again if it has to escape from a blend of two sources. |
+| `max_iterations` | 200 | The most iterations in a restart, and again if it has to escape from blends of sources. |
 
 ## Getting good results
 - The sources have to reach all sensors at the same time, with no echoes, and there can't be more of them than sensors.
 - Real sensors add noise of their own, so every channel is independent, and the spare sources hold noise. If you know how many sources there are, set `max_sources`, which is also much faster.
 - No method of this kind can tell two bell-shaped sources apart. Every restart sees the same samples, so a chance pattern in such noise can recur, and be called reliable. Its `non_gaussianity()` gives it away: white noise seldom scores over twice the square root of the number of sources.
-- Some symmetric sources look like a bell to this method though they aren't, such as a vibration that's on about half of the time. Two of them can come back as blends that are called reliable, usually with a low `non_gaussianity()`.
 - Sources that run in step, such as a tone and its harmonics, aren't independent. Two tones are told apart, but with more, or with other shapes, they may be rated unreliable or come back as reliable blends.
 
 The restarts share the cores. On four cores with the default options, 16 channels of 100,000 samples take about 1 second, 16 of a million about 8, and 64 of 100,000 about 25. bench/main.stet measures that.
@@ -94,6 +93,7 @@ These hold for every call that returns. That a call doesn't panic is only tested
 - Keeping all sources rebuilds each channel, apart from what's reported as discarded, to within 1e-12 of its peak (as a root mean square). A peak under 2e-308 counts as that, since smaller numbers have fewer digits. Leaving one out removes that source and nothing else.
 - Known sources and their weights are recovered, in the same order and with the same signs from any seed tried, even when they're exactly as strong as each other. NOTES.md says when a seed can still matter.
 - On/off machines are recovered whether they run 5% of the time or 95%, and so is a pure tone at 1/2, 3/2, 2 or 3 times the hum's frequency.
+- Motors that vibrate as a sine, a square wave or a sawtooth are recovered and reliable, whether they run 10% of the time or 90%.
 - `max_sources` keeps the strongest components, for channels whose units are up to 1e140 apart.
 - Flat, copied and summed channels add no source, and the count agrees with an exact rank on small whole numbers. It changes at `noise_floor` and at the limit of rounding, and away from that limit it doesn't depend on a channel's units.
 - The restarts have different starts, which favor no orientation. The matches, `stability()` and the choice of restart agree with a model that runs the restarts one at a time and correlates their samples.

@@ -41,8 +41,7 @@ pub data Options {
   // deviation unexplained.
   noise_floor: NoiseFloor = 1e-6,
 
-  // The most iterations in one restart. One that lands on a blend of two sources gets as many
-  // again.
+  // The most iterations in one restart. One that lands on blends of sources gets as many again.
   max_iterations: Positive = 200,
 }
 
@@ -94,10 +93,10 @@ pub fn Source.strength(self) -> F64 { @tied_length }
 pub fn Source.stability(self) -> F64 { math.sum(@matches) / F64(@matches.size) }
 
 // How many standard errors the signal is from bell-shaped noise, if its samples are independent.
-// Being lopsided counts a third as much as being flat or peaked. Every restart sees the same
-// samples, so a chance pattern in noise can recur, and this tells it from a real source. Noise
-// seldom scores over twice the square root of the number of sources, while a real source's score
-// grows with its length.
+// Being lopsided and resting at its mean each count a third as much as being flat or peaked. Every
+// restart sees the same samples, so a chance pattern in noise can recur, and this tells it from a
+// real source. Noise seldom scores over twice the square root of the number of sources, while a
+// real source's score grows with its length.
 pub fn Source.non_gaussianity(self) -> F64 { fast_ica.non_gaussianity(@signal) }
 
 pub type Separation {

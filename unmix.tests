@@ -227,7 +227,7 @@ test "among channels of noise, the machines are reliable and most of the noise i
   truth = true_sources()
   channels = mix(bell_shaped(edit rng, 11, 11), truth + bell_shaped(edit rng, 8, 1000))
   reliable = separated(channels).sources.filter(source => source.is_reliable)
-  expect reliable.size == 6
+  expect reliable.size == 4
   expect truth.all(signal => reliable.any(found => correlation(found.signal, signal).abs() > 0.97))
   for source in reliable {
     is_machine = helpers.has_signal(truth, source.signal, 0.97)

@@ -1,12 +1,17 @@
 // One restart of symmetric FastICA (Hyvärinen, 1999). It rotates white signals until each output is
 // as unlike bell-shaped noise as it can be.
 //
-// It uses two contrasts (Hyvärinen, 1998). The even one, log cosh y, tells whether a signal is
+// It uses three contrasts (Hyvärinen, 1998). The even one, log cosh y, tells whether a signal is
 // flatter or more peaked than a bell, and the odd one, y - tanh y, whether it's lopsided. A machine
 // that's on a fifth of the time has a bell's log cosh, so only the odd one can see it.
+//
+// A vibration that's on about half of the time passes for a bell with both. But it rests at zero,
+// so its tanh² y is lower than its log cosh would suggest, and that shortfall is the resting
+// contrast. An excess doesn't count, since blends of on/off machines have one.
 
 import math
 import random
+import ./entropy
 import ./matrix { Matrix }
 
 // The iterations end early once no output wants to turn further than this, in radians. What's left
@@ -31,9 +36,32 @@ const log_cosh_deviation = 0.0795478911798416
 const tanh_deviation = 0.165575741083741
 const tanh_squared_deviation = 0.3122879089652
 
+// A bell's mean of tanh², how much of that a change in log cosh explains, and the standard
+// deviation of the rest.
+const bell_tanh_squared = 0.3942944903978412
+const tanh_squared_per_log_cosh = 2.1160810862660178
+const resting_deviation = 0.055569971555541074
+
+// The resting contrast's g is tanh³ plus this much tanh, which makes it uncorrelated with the even
+// one's on a bell. Then comes its standard deviation.
+const resting_tanh = 0.1375661107935851
+const resting_g_deviation = 0.08076861050917201
+
 // How much the odd contrast counts beside the even one. Under about 0.2, a blend of two on/off
 // machines can outscore them. From about 0.5, so can a lopsided blend of two that run in step.
 const odd_weight = 1.0 / 3.0
+
+// How much the resting contrast counts. At 1/4, two vibrations in a short recording sometimes stay
+// blended. The more it counts, the more often a restart is trapped at a blend of on/off machines.
+const resting_weight = 1.0 / 3.0
+
+// A quarter turn only swaps a pair of outputs, so one of these takes any blend of two sources to
+// within 12 degrees of them.
+const trial_turns = [math.pi / 8.0, math.pi / 4.0, 3.0 * math.pi / 8.0]
+
+// A turn has to lower the entropy by this much, over the square root of the number of samples.
+// Noise often gains less by chance, and isn't worth a second round of iterations.
+const least_gain = 0.5
 
 // An output's direction has length 1, and holds a factor for each white signal.
 pub data Output { direction: List<F64>, is_settled: Bool }
@@ -50,45 +78,65 @@ pub fn run(signals: [List<F64>], start: Matrix, max_iterations: Int) -> List<Out
   claim result.size == start.size
 
   outputs = iterate(signals, start, max_iterations)
-  better_start = split_even_blends(signals, outputs) else return outputs
+  better_start = split_blends(signals, outputs) else return outputs
   iterate(signals, better_start, max_iterations)
 }
 
-// FastICA can settle on the sum and the difference of two sources, as it often does with machines
-// that switch on and off. This is the test for that by Tichavský, Koldovský and Oja (2006): it
-// turns each pair of settled outputs by 45 degrees, and keeps the turn if it makes them less like
-// noise. It returns none if no pair gains.
-fn split_even_blends(signals: [List<F64>], outputs: [Output]) -> Matrix? {
+// FastICA can settle on blends of sources, as it often does with machines that switch on and off.
+// Like Tichavský, Koldovský and Oja (2006), this turns pairs of settled outputs to see if they
+// gain, and returns none if no pair does. It goes by entropy, since a blend can outscore its
+// sources on any few contrasts: the difference of two pumps looks just like a vibration that rests.
+fn split_blends(signals: [List<F64>], outputs: [Output]) -> Matrix? {
   claim if result is some(directions) { directions.size == outputs.size }
 
   var directions = outputs.map(output => output.direction)
   var blends = matrix.product(directions, signals)
-  var scores = blends.map(blend => non_gaussianity(blend))
-  var has_turned = false
-  for second in 1..outputs.size {
-    for first in 0..second {
-      if not (outputs[first].is_settled and outputs[second].is_settled) { continue }
+  var entropies = blends.map(blend => entropy.estimate(blend))
+  var waiting = List.filled_by(outputs.size, at => at).filter(at => outputs[at].is_settled)
 
-      (a, b) = turned_halfway(blends[first], blends[second])
-      (a_score, b_score) = (non_gaussianity(a), non_gaussianity(b))
-      if a_score.hypot(b_score) <= scores[first].hypot(scores[second]) { continue }
-
-      (blends[first], blends[second]) = (a, b)
-      (scores[first], scores[second]) = (a_score, b_score)
-      (directions[first], directions[second]) =
-        turned_halfway(directions[first], directions[second])
-      has_turned = true
+  // No pair of the cleared outputs gains by a turn. Each turn lowers the total entropy by a fixed
+  // amount or more, so the loop ends.
+  var cleared = List<Int>(), has_turned = false
+  while waiting.pop() is some(first) {
+    (second, angle) = find_turn(first, cleared, blends, entropies) else {
+      cleared.push(first)
+      continue
     }
+
+    (directions[first], directions[second]) = turned(directions[first], directions[second], angle)
+    (blends[first], blends[second]) = turned(blends[first], blends[second], angle)
+    for at in [first, second] { entropies[at] = entropy.estimate(blends[at]) }
+    cleared.retain(at => at != second)
+    waiting.extend([first, second])
+    has_turned = true
   }
 
   if has_turned { directions } else { none }
 }
 
-fn turned_halfway(a: [F64], b: [F64]) -> (List<F64>, List<F64>) {
-  scale = F64(0.5).sqrt()
-  sum = List.filled_by(a.size, at => scale * (a[at] + b[at]))
-  difference = List.filled_by(a.size, at => scale * (a[at] - b[at]))
-  (sum, difference)
+// Returns the first of the partners with which this blend gains enough by a turn, and their best
+// turn.
+fn find_turn(first: Int, partners: [Int], blends: Matrix, entropies: [F64]) -> (Int, F64)? {
+  needed = least_gain / F64(blends[first].size).sqrt()
+  for second in partners {
+    gains = trial_turns.map(angle => {
+      (a, b) = turned(blends[first], blends[second], angle)
+      entropies[first] + entropies[second] - entropy.estimate(a) - entropy.estimate(b)
+    })
+
+    if gains.find_max_by(gain => gain) is some(best) and gains[best] >= needed {
+      return (second, trial_turns[best])
+    }
+  }
+
+  none
+}
+
+fn turned(a: [F64], b: [F64], angle: F64) -> (List<F64>, List<F64>) {
+  (cosine, sine) = (angle.cos(), angle.sin())
+  first = List.filled_by(a.size, at => cosine * a[at] - sine * b[at])
+  second = List.filled_by(a.size, at => sine * a[at] + cosine * b[at])
+  (first, second)
 }
 
 fn iterate(signals: [List<F64>], start: Matrix, max_iterations: Int) -> List<Output> {
@@ -112,7 +160,7 @@ fn iterate(signals: [List<F64>], start: Matrix, max_iterations: Int) -> List<Out
 }
 
 // With a step of 1, this is FastICA's update, w = E[z g(w·z)] - E[g'(w·z)] w. Each output's g is
-// the blend of the two contrasts' derivatives that best tells it from noise (Pham and Garat, 1997),
+// the blend of the contrasts' derivatives that best tells it from noise (Pham and Garat, 1997),
 // which also keeps w pointing the same way. A shorter step scales down the part that's across w.
 fn moved(signals: [List<F64>], directions: Matrix, step: F64) -> Matrix {
   claim result.size == directions.size
@@ -122,10 +170,15 @@ fn moved(signals: [List<F64>], directions: Matrix, step: F64) -> Matrix {
     direction = directions[at]
     even = sums.even.update(direction, tanh_deviation)
     odd = sums.odd.update(direction, tanh_squared_deviation / odd_weight)
-    (curvature, angle) = (even.curvature.hypot(odd.curvature), odd.curvature.atan2(even.curvature))
+    resting = sums.resting.update(direction, resting_g_deviation / resting_weight)
+    updates: List<Update> = if resting.curvature > 0.0 { [even, odd, resting] } else { [even, odd] }
+    curvature = matrix.length(updates.map(update => update.curvature))
     var next = direction.map(factor => factor * curvature)
-    matrix.add_scaled(edit next, step * angle.cos(), even.across)
-    matrix.add_scaled(edit next, step * angle.sin(), odd.across)
+    for update in updates {
+      if update.curvature == 0.0 { continue }  // They may all be 0, and 0 / 0 is NaN.
+      matrix.add_scaled(edit next, step * update.curvature / curvature, update.across)
+    }
+
     all.push(next)
   }
 
@@ -135,13 +188,14 @@ fn moved(signals: [List<F64>], directions: Matrix, step: F64) -> Matrix {
 // The sums of z g(w·z) and of g'(w·z) over the samples z, for one direction w.
 type Sums { pull: List<F64>, slope: F64 }
 
-// For the even contrast g is tanh, and for the odd one it's tanh squared.
-type BothSums { even: Sums, odd: Sums }
+// For the even contrast g is tanh, for the odd one it's tanh², and for the resting one it's
+// tanh³ + resting_tanh * tanh.
+type AllSums { even: Sums, odd: Sums, resting: Sums }
 
 // One contrast's update, as its parts along w and across it.
 type Update { curvature: F64, across: List<F64> }
 
-// It's in multiples of a unit, so that the two contrasts can be compared.
+// It's in multiples of a unit, so that the contrasts can be compared.
 fn Sums.update(self, direction: [F64], unit: F64) -> Update {
   along = math.dot(@pull, direction)
   var across = copy @pull
@@ -149,15 +203,17 @@ fn Sums.update(self, direction: [F64], unit: F64) -> Update {
   Update { curvature: (along - @slope) / unit, across: across.map(part => part / unit) }
 }
 
-fn sum_over_samples(signals: [List<F64>], directions: Matrix) -> List<BothSums> {
+fn sum_over_samples(signals: [List<F64>], directions: Matrix) -> List<AllSums> {
   zero = Sums { pull: List.filled(signals.size, 0.0), slope: 0.0 }
-  var all = List.filled(directions.size, BothSums { even: zero, odd: zero })
+  var all = List.filled(directions.size, AllSums { even: zero, odd: zero, resting: zero })
   sample_count = (signals.first() else return all).size
   var tanh_buffer = List.filled(block_size, 0.0), square_buffer = List.filled(block_size, 0.0)
+  var cubic_buffer = List.filled(block_size, 0.0)
   for start in 0..sample_count by block_size {
     end = min(start + block_size, sample_count)
     edit tanhs = tanh_buffer[..end - start]
     edit squares = square_buffer[..end - start]
+    edit cubics = cubic_buffer[..end - start]
     for index, edit sums in all {
       tanhs.fill(0.0)
       for at, signal in signals {
@@ -166,11 +222,17 @@ fn sum_over_samples(signals: [List<F64>], directions: Matrix) -> List<BothSums> 
 
       for edit sample in tanhs { sample = sample.tanh() }
       for at, sample in tanhs { squares[at] = sample * sample }
+      for at, sample in tanhs { cubics[at] = sample * (sample * sample + resting_tanh) }
       sums.even.slope += math.sum_of(squares, square => 1.0 - square)
       sums.odd.slope += math.sum_of(tanhs, tanh => 2.0 * tanh * (1.0 - tanh * tanh))
+      sums.resting.slope += math.sum_of(squares, square => {
+        (3.0 * square + resting_tanh) * (1.0 - square)
+      })
+
       for at, signal in signals {
         sums.even.pull[at] += math.dot(tanhs, signal[start..end])
         sums.odd.pull[at] += math.dot(squares, signal[start..end])
+        sums.resting.pull[at] += math.dot(cubics, signal[start..end])
       }
     }
   }
@@ -182,12 +244,18 @@ fn distance(a: [F64], b: [F64]) -> F64 {
   math.sum_of_pairs(a, b, (x, y) => (x - y) * (x - y)).sqrt()
 }
 
-// Returns how many standard errors a white signal's two contrasts are from a bell's.
+// Returns how many standard errors a white signal's contrasts are from a bell's.
 pub fn non_gaussianity(signal: [F64]) -> F64 {
   size = F64(signal.size)
   even = math.sum_of(signal, sample => log_cosh(sample)) / size - bell_log_cosh
   odd = math.sum_of(signal, sample => sample - sample.tanh()) / size
-  (even / log_cosh_deviation).hypot(odd_weight * odd / tanh_deviation) * size.sqrt()
+  tanh_squared = math.sum_of(signal, sample => sample.tanh().powi(2)) / size
+  resting = max(bell_tanh_squared + tanh_squared_per_log_cosh * even - tanh_squared, 0.0)
+  size.sqrt() * matrix.length([
+    even / log_cosh_deviation,
+    odd_weight * odd / tanh_deviation,
+    resting_weight * resting / resting_deviation,
+  ])
 }
 
 // cosh itself would overflow on a lone spike in a long recording.

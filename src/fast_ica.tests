@@ -28,7 +28,10 @@ fn plain_update(
 
 fn tanh_slope(y: F64) -> F64 { 1.0 / y.cosh().powi(2) }
 
-test "a full step blends the textbook's two updates, each by how far it is from a bell's" {
+fn resting_g(y: F64) -> F64 { y.tanh().powi(3) + resting_tanh * y.tanh() }
+fn resting_slope(y: F64) -> F64 { (3.0 * y.tanh().powi(2) + resting_tanh) * tanh_slope(y) }
+
+test "a full step blends the textbook's updates, each by how far it is from a bell's" {
   var rng = random.new(1)
   size = each(5, block_size - 1, block_size, 2 * block_size + 1)
   white = white_mixture(machines(edit rng, size), edit rng)
@@ -38,8 +41,11 @@ test "a full step blends the textbook's two updates, each by how far it is from 
       .map(factor => factor / tanh_deviation)
     odd = plain_update(white, start[at], y => y.tanh().powi(2), y => 2.0 * y.tanh() * tanh_slope(y))
       .map(factor => factor / 3.0 / tanh_squared_deviation)
-    (a, b) = (dot(even, start[at]), dot(odd, start[at]))
-    expect helpers.are_near(next, mix([[a / a.hypot(b), b / a.hypot(b)]], [even, odd])[0], 1e-9)
+    resting = plain_update(white, start[at], y => resting_g(y), y => resting_slope(y))
+      .map(factor => factor / 3.0 / resting_g_deviation)
+    parts = [dot(even, start[at]), dot(odd, start[at]), max(dot(resting, start[at]), 0.0)]
+    shares = parts.map(part => part / dot(parts, parts).sqrt())
+    expect helpers.are_near(next, mix([shares], [even, odd, resting])[0], 1e-9)
   }
 }
 
@@ -56,6 +62,31 @@ test "the deviations of tanh and its square are a bell's" {
     bell_mean(x => (x.tanh().powi(2) - square).powi(2)).sqrt(),
     1e-12,
   )
+}
+
+// Returns the covariance of f and g over a bell, less the part that whitening fixes.
+fn bell_covariance(f: fn(F64) -> F64, g: fn(F64) -> F64) -> F64 {
+  bell_mean(x => f(x) * g(x))
+    - bell_mean(x => f(x)) * bell_mean(x => g(x))
+    - bell_mean(x => f(x) * x) * bell_mean(x => g(x) * x)
+    - bell_mean(x => f(x) * (x * x - 1.0)) * bell_mean(x => g(x) * (x * x - 1.0)) / 2.0
+}
+
+fn resting_contrast(y: F64) -> F64 {
+  bell_tanh_squared + tanh_squared_per_log_cosh * (y.cosh().ln() - bell_log_cosh) - y.tanh().powi(2)
+}
+
+test "on a bell, the resting contrast has its deviation, and is uncorrelated with the even one" {
+  expect bell_mean(x => resting_contrast(x)).is_near(0.0, 1e-12)
+  expect bell_covariance(x => resting_contrast(x), x => x.cosh().ln()).is_near(0.0, 1e-12)
+  expect bell_covariance(x => resting_contrast(x), x => resting_contrast(x))
+    .sqrt()
+    .is_near(resting_deviation, 1e-12)
+
+  expect bell_covariance(x => resting_g(x), x => x.tanh()).is_near(0.0, 1e-12)
+  expect bell_covariance(x => resting_g(x), x => resting_g(x))
+    .sqrt()
+    .is_near(resting_g_deviation, 1e-12)
 }
 
 test "both flat and peaked sources are found" {
@@ -155,22 +186,38 @@ test "even blends are split wherever they are, but only if both have settled" {
 
   white = switches(4)
   settled = blends.map(direction => Output { direction, is_settled: true })
-  expect split_even_blends(white, settled) is some(split)
+  expect split_blends(white, settled) is some(split)
     and white.all(source => has_signal(mix(split, white), source, 0.9999))
 
   wandering = List.filled_by(4, at => Output { direction: blends[at], is_settled: at < 2 })
-  expect split_even_blends(white, wandering) is none
+  expect split_blends(white, wandering) is none
 }
 
-fn total_score(signals: Rows) -> F64 { signals.map(each => non_gaussianity(each).powi(2)).sum() }
+test "any blends of three sources are turned toward them" (seed: u16) {
+  var rng = random.new(seed)
+  outputs = random_start(3, edit rng).map(direction => Output { direction, is_settled: true })
+  white = whitening.whiten(machines(edit rng, 1000), 1e-6).signals
+  split = split_blends(white, outputs) else outputs.map(output => output.direction)
+  expect white.all(source => has_signal(mix(split, white), source, 0.9))
+}
 
+test "noise isn't split" {
+  var rng = random.new(each(0..10))
+  white = white_mixture(bell_shaped(edit rng, 4, 2000), edit rng)
+  outputs = random_start(4, edit rng).map(direction => Output { direction, is_settled: true })
+  expect split_blends(white, outputs) is none
+}
+
+fn total_entropy(signals: Rows) -> F64 { signals.map(each => entropy.estimate(each)).sum() }
+
+// Of all signals with one variance, bell-shaped noise has the most entropy.
 test "splitting only ever makes the outputs less like noise" (seed: u16) {
   var rng = random.new(seed)
   white = white_mixture(machines(edit rng, 100), edit rng)
   start = random_start(3, edit rng)
   outputs = start.map(direction => Output { direction, is_settled: true })
-  split = split_even_blends(white, outputs) else return
-  expect total_score(mix(split, white)) > total_score(mix(start, white))
+  split = split_blends(white, outputs) else return
+  expect total_entropy(mix(split, white)) < total_entropy(mix(start, white))
   expect are_perpendicular(split, 1.0)
 }
 
@@ -186,21 +233,27 @@ expect run([], [], 200).is_empty()
 expect log_cosh(-0.7).is_near(F64(0.7).cosh().ln(), 1e-15)
 expect log_cosh(1000.0).is_near(999.306852819, 1e-9)
 
-// The even contrast adds 1, and the odd one, at a third of the weight, a ninth.
-test "the non-Gaussianity of bell-shaped noise has a mean square of 10/9" {
+// The even contrast adds 1, and the odd one, at a third of the weight, a ninth. So would the
+// resting one, but it only counts half of the time.
+test "the non-Gaussianity of bell-shaped noise has a mean square of 7/6" {
   var rng = random.new(4)
   squares = List.filled_by(1000, _ => {
     white = whitening.whiten(bell_shaped(edit rng, 1, 400), 1e-6).signals[0]
     non_gaussianity(white).powi(2)
   })
 
-  expect helpers.mean(squares).is_near(10.0 / 9.0, 0.15)
+  expect helpers.mean(squares).is_near(7.0 / 6.0, 0.15)
 }
 
-test "being lopsided counts for a third in the non-Gaussianity" {
+test "being lopsided and resting each count for a third in the non-Gaussianity" {
+  // The first is lopsided and rests a little, the second rests, and the third is far from resting.
+  shape =
+    each<List<F64>>([2.0, -0.5, -0.5, -0.5, -0.5], [2.0, -2.0] + List.filled(6, 0.0), [1.0, -1.0])
   sign = each(1.0, -1.0)
-  signal = [2.0, -0.5, -0.5, -0.5, -0.5].map(y => sign * y)
+  signal = shape.map(y => sign * y)
   even = (helpers.mean(signal.map(y => y.cosh().ln())) - bell_log_cosh) / log_cosh_deviation
   odd = helpers.mean(signal.map(y => y.tanh())) / tanh_deviation
-  expect non_gaussianity(signal).is_near((5.0 * (even * even + odd * odd / 9.0)).sqrt(), 1e-12)
+  resting = max(helpers.mean(signal.map(y => resting_contrast(y))), 0.0) / resting_deviation
+  square = even * even + odd * odd / 9.0 + resting * resting / 9.0
+  expect non_gaussianity(signal).is_near((F64(signal.size) * square).sqrt(), 1e-12)
 }
