@@ -1,18 +1,21 @@
 # Notes
 
 ## Open questions
-- Should noise that recurs be called reliable? The spec rates a source by recurrence alone, and so does `is_reliable`. But restarts share their samples, so they can agree on a chance pattern in bell-shaped noise. That's common: of pure noise, every source was called reliable with 1 channel, about two thirds with 4, and a twentieth with 12. `non_gaussianity()` shows it. It isn't part of the rating, since any cutoff would also reject real sources in short recordings.
-- Is a seeded generator what "the user supplies random numbers" means? The caller passes a `random.Rng`, and not a list, whose length they'd have to work out.
+None.
 
 ## Rules that must always hold
 1. I never get more sources than I have independent channels. A copied, flat or summed channel adds none.
 2. Sources always come strongest first, and each one's largest weight is positive.
 3. A source is called reliable only if it recurs in the required number of restarts.
-4. If I keep every source, I get the retained data back, within tolerance.
-5. Leaving a source out takes that source out of every channel, and nothing else.
-6. Bad input is refused with a reason. It never comes back as NaN or infinity.
+4. If two or more sources are noise-like, none of those is called reliable.
+5. If I keep every source, reliable or not, I get the retained data back, within tolerance.
+6. Leaving a source out takes that source out of every channel, and nothing else.
+7. Bad input is refused with a reason. It never comes back as NaN or infinity.
 
 ## Other rules
+- The user's random numbers are a seeded generator, a `random.Rng`.
+- The cutoff for being noise-like goes by the number of sources that are returned, after `max_sources`. Every noise-like source counts against another, whether or not it recurs.
+- Being noise-like affects only `is_reliable`. Such a source keeps its matches and recurrences, and takes its usual part in the order and in rebuilding.
 - The sources all come from one restart: the one whose outputs recur most often in all of them. That restart counts among a source's recurrences, if its output settled there and `min_correlation` isn't within rounding of 1.
 - An output that's still turning by more than 0.01 radians a step when its restart ends hasn't settled, and matches nothing. That lowers the rating, and isn't a failure.
 - Weights within a millionth of the largest tie with it, and the first of them is the positive one.
