@@ -54,6 +54,7 @@ demo/main.stet is a longer example that draws its signals. Build it with `stet b
 | `strength()` | The length of the weights. Lengths within a millionth tie, and give the greater one. |
 | `matches` | For each restart, its correlation with the closest output that settled. |
 | `recurrences`, `stability()` | How many of the matches reach `min_correlation`, and the mean of them all. |
+| `is_noise_like` | Whether its `non_gaussianity()` is at or under the cutoff, which is 2 plus twice the square root of the number of sources. |
 | `is_reliable` | Whether the recurrences reach `required_restarts`. |
 | `non_gaussianity()` | How many standard errors it is from bell-shaped noise, by being flat or peaked and, at a third of the weight each, by being lopsided or resting at its mean. |
 

@@ -76,6 +76,9 @@ pub type Source {
 
   // How many of those matches reach min_correlation.
   pub recurrences: Size,
+
+  // Whether its non_gaussianity() is at most 2 plus twice the square root of the number of sources.
+  pub is_noise_like: Bool,
   pub is_reliable: Bool,
 
   // The last digits of a length vary with the random numbers, and mustn't decide the order. So
@@ -95,8 +98,7 @@ pub fn Source.stability(self) -> F64 { math.sum(@matches) / F64(@matches.size) }
 // How many standard errors the signal is from bell-shaped noise, if its samples are independent.
 // Being lopsided and resting at its mean each count a third as much as being flat or peaked. Every
 // restart sees the same samples, so a chance pattern in noise can recur, and this tells it from a
-// real source. Noise seldom scores over twice the square root of the number of sources, while a
-// real source's score grows with its length.
+// real source, whose score grows with its length.
 pub fn Source.non_gaussianity(self) -> F64 { fast_ica.non_gaussianity(@signal) }
 
 pub type Separation {
@@ -314,10 +316,14 @@ fn rated_source(
     weights,
     matches,
     recurrences,
+    is_noise_like: fast_ica.non_gaussianity(signal) <= noise_cutoff(all_lengths.size),
     is_reliable: recurrences >= options.required_recurrences(),
     tied_length,
   }
 }
+
+// The more sources there are, the more rotations there are in which to find a chance pattern.
+fn noise_cutoff(source_count: Size) -> F64 { 2.0 + 2.0 * F64(source_count).sqrt() }
 
 // It orders sources that are equally strong, by counting their earlier weights for more. With a
 // whole number in place of pi, different round weights could have the same total.

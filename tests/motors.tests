@@ -43,7 +43,7 @@ fn motor(shape: Shape, speed: F64, percent_on: Percent, edit rng: random.Rng) ->
 }
 
 fn Source.is_recovery_of(self, machine: [F64]) -> Bool {
-  @is_reliable and correlation(@signal, machine).abs() >= 0.98
+  @is_reliable and not @is_noise_like and correlation(@signal, machine).abs() >= 0.98
 }
 
 fn check_recovered(machines: Rows, mixing: Rows, edit rng: random.Rng) {

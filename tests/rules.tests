@@ -36,10 +36,12 @@ fn check_rules(channels: Rows, settings: Settings) -> Int {
   separation = unmix.separate(channels, edit rng, options)
   expect separation.independent_channels <= min(channels.size, channels[0].size - 1)
   expect are_white(separation.sources.map(source => source.signal))
+  cutoff = 2.0 + 2.0 * F64(separation.sources.size).sqrt()
   for source in separation.sources {
     expect source.weights.any(weight => weight >= (1.0 - 2e-6) * peak(source.weights))
     expect source.weights.any(weight => weight > 0.0)
     expect source.matches.all(correlation => 0.0 <= correlation <= 1.0)
+    expect source.is_noise_like == (source.non_gaussianity() <= cutoff)
     expect source.strength().is_finite() and 0.0 <= source.stability() <= 1.0
   }
 
