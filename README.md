@@ -1,5 +1,5 @@
 # unmix
-A Stet package that recovers independent signals from several mixtures of them, by FastICA. If some sensors each hear a different blend of a motor, a pump and electrical hum, it gives you those three, says how much of each is in each sensor, and rebuilds the channels without the ones that you don't want. It runs from several random starts, and rates each source by how often it recurs.
+A Stet package that recovers independent signals from several mixtures of them, by FastICA. If some sensors each hear a different blend of a motor, a pump and electrical hum, it gives you those three, says how much of each is in each sensor, and rebuilds the channels without the ones that you don't want. It runs from several random starts, and rates each source by how often it recurs and how unlike noise it is.
 
 Add it to your program with `stet add PATH_TO_THIS_FOLDER local/unmix`.
 
@@ -55,7 +55,7 @@ demo/main.stet is a longer example that draws its signals. Build it with `stet b
 | `matches` | For each restart, its correlation with the closest output that settled. |
 | `recurrences`, `stability()` | How many of the matches reach `min_correlation`, and the mean of them all. |
 | `is_noise_like` | Whether its `non_gaussianity()` is at or under the cutoff, which is 2 plus twice the square root of the number of sources. |
-| `is_reliable` | Whether the recurrences reach `required_restarts`. |
+| `is_reliable` | Whether the recurrences reach `required_restarts`, and either it isn't noise-like or it's the only source that is. |
 | `non_gaussianity()` | How many standard errors it is from bell-shaped noise, by being flat or peaked and, at a third of the weight each, by being lopsided or resting at its mean. |
 
 Pass options as in `unmix.Options { restarts: 20, max_sources: 3 }`. Their types hold their ranges, so check a number from outside first, as with `unmix.Positive.of(n)`.
@@ -72,7 +72,8 @@ Pass options as in `unmix.Options { restarts: 20, max_sources: 3 }`. Their types
 ## Getting good results
 - The sources have to reach all sensors at the same time, with no echoes, and there can't be more of them than sensors.
 - Real sensors add noise of their own, so every channel is independent, and the spare sources hold noise. If you know how many sources there are, set `max_sources`, which is also much faster.
-- No method of this kind can tell two bell-shaped sources apart. Every restart sees the same samples, so a chance pattern in such noise can recur, and be called reliable. Its `non_gaussianity()` gives it away: white noise seldom scores over twice the square root of the number of sources.
+- No method of this kind can tell two bell-shaped sources apart, though every restart sees the same samples, so a chance pattern in them can recur. So if two or more sources are noise-like, none of those is reliable. A lone one, such as the rush of a fan beside two machines, is fixed by the others, and can be. Noise-like sources are still returned, ordered and used in rebuilding.
+- In a short recording, a real source may be noise-like, since its score grows with the square root of its length. The score takes the samples to be independent, so noise that varies slowly may not be noise-like, and may be called reliable. So may noise with only a few samples for each channel.
 - Sources that run in step, such as a tone and its harmonics, aren't independent. Two tones are told apart, but with more, or with other shapes, they may be rated unreliable or come back as reliable blends.
 
 The restarts share the cores. On four cores with the default options, 16 channels of 100,000 samples take about 1 second, 16 of a million about 8, and 64 of 100,000 about 25. bench/main.stet measures that.
@@ -82,7 +83,8 @@ These hold for every call that returns. That a call doesn't panic is only tested
 - There are exactly `independent_channels` sources, or `max_sources` if that's fewer, and never more than there are channels. Counting the independent channels is only tested.
 - No source has a greater `strength()` than the one before it, and equally strong ones are ordered by their sum of `weights[i] / (i + π)`. A strength is at most a millionth above the length of the weights, and never below it. Working out that length and that sum, and that close lengths do tie, is only tested.
 - A source's largest weight is zero or more. Of weights within a millionth of the largest, it's the first that counts. That it's above zero, and that the signal is turned over with the weights, is only tested.
-- A source has a match for each restart, and is reliable exactly when the required number of them reach `min_correlation`.
+- A source is noise-like exactly when its `non_gaussianity()` is at or under the cutoff. That this score tells noise from machines is only tested.
+- A source has a match for each restart. It's reliable exactly when the required number of them reach `min_correlation`, and either it isn't noise-like or it's the only source that is. So of two noise-like sources, neither is ever reliable. The step that withdraws that rating changes nothing else.
 - In the step that runs the restarts, each start gives its own match, which is from 0 to 1, and is with the closest output that settled. The proof starts from the list of starts. Drawing those, judging what has settled, working out a correlation and choosing the most typical restart are only tested.
 - `without` returns as many channels and samples as went in. Each sample is the sum of weight times signal over exactly the sources that weren't named, plus the channel's mean. So nothing of a named source is used, and the order and repeats of the indexes don't matter. That this sum is close to your data is only tested.
 - `separate` and `without` fail for the reasons above and no others. Which `InputError` you get is only tested.
@@ -95,6 +97,7 @@ These hold for every call that returns. That a call doesn't panic is only tested
 - Known sources and their weights are recovered, in the same order and with the same signs from any seed tried, even when they're exactly as strong as each other. NOTES.md says when a seed can still matter.
 - On/off machines are recovered whether they run 5% of the time or 95%, and so is a pure tone at 1/2, 3/2, 2 or 3 times the hum's frequency.
 - Motors that vibrate as a sine, a square wave or a sawtooth are recovered and reliable, whether they run 10% of the time or 90%.
+- Of 400 outputs of white noise, in 2, 4 or 8 channels of 2,000 samples, at most 4 are reliable. Where noisy sensors hear fewer machines, the machines are reliable and the spare sources are noise-like.
 - `max_sources` keeps the strongest components, for channels whose units are up to 1e140 apart.
 - Flat, copied and summed channels add no source, and the count agrees with an exact rank on small whole numbers. It changes at `noise_floor` and at the limit of rounding, and away from that limit it doesn't depend on a channel's units.
 - The restarts have different starts, which favor no orientation. The matches, `stability()` and the choice of restart agree with a model that runs the restarts one at a time and correlates their samples.

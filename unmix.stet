@@ -1,5 +1,5 @@
 // Recovers independent sources from several channels that each hold a different blend of them, by
-// FastICA, and rates each source by how often it recurs across restarts.
+// FastICA, and rates each source by how often it recurs across restarts and how unlike noise it is.
 
 pub module
 
@@ -79,6 +79,9 @@ pub type Source {
 
   // Whether its non_gaussianity() is at most 2 plus twice the square root of the number of sources.
   pub is_noise_like: Bool,
+
+  // Whether it recurs in the required number of restarts, and isn't one of several that are
+  // noise-like.
   pub is_reliable: Bool,
 
   // The last digits of a length vary with the random numbers, and mustn't decide the order. So
@@ -193,7 +196,20 @@ pub fn separate(
   }
 
   claim if succeeds {
-    every source in result.sources { is_rated_fairly(source, options) }
+    every source in result.sources { is_rated_fairly(source, result.sources, options) }
+  }
+
+  claim if succeeds {
+    every source in result.sources { is_flagged_fairly(source, result.sources.size) }
+  }
+
+  // Nobody is told to rely on noise that could be any blend with other noise.
+  claim if succeeds {
+    every at, source in result.sources {
+      every other_at, other in result.sources {
+        at == other_at or not (source.is_reliable and source.is_noise_like and other.is_noise_like)
+      }
+    }
   }
 
   claim if succeeds {
@@ -229,6 +245,7 @@ pub fn separate(
   // Sorting is stable, so the first sort decides among sources that are equally strong.
   sources.sort_by(source => -lean_to_first(source.weights))
   sources.sort_by(source => -source.strength())
+  distrust_noise(edit sources)
 
   // allow(slow-guard): it reads the signals once, and each iteration of a restart does far more.
   Separation {
@@ -273,8 +290,9 @@ fn rated_sources(whitened: Whitened, starts: [Matrix], options: Options) -> List
 
   claim every source in result { follows_sign_convention(source.weights) }
   claim every source in result { has_true_strength(source) }
+  claim every source in result { is_flagged_fairly(source, result.size) }
   claim if starts.size == options.restarts {
-    every source in result { is_rated_fairly(source, options) }
+    every source in result { is_rated_by_recurrence(source, options) }
   }
 
   restarts = parallel.map(starts, start => {
@@ -286,6 +304,7 @@ fn rated_sources(whitened: Whitened, starts: [Matrix], options: Options) -> List
   typical.map(output => rated_source(output.direction, whitened, restarts, lengths, options))
 }
 
+// It's rated by its recurrences alone, since the other sources aren't known yet.
 fn rated_source(
   direction: [F64],
   whitened: Whitened,
@@ -295,11 +314,12 @@ fn rated_source(
 ) -> Source {
   claim follows_sign_convention(result.weights)
   claim has_true_strength(result)
+  claim is_flagged_fairly(result, all_lengths.size)
   claim result.matches.size == restarts.size and every at, outputs in restarts {
     result.matches[at] == stability.best_match(direction, outputs)
   }
 
-  claim if restarts.size == options.restarts { is_rated_fairly(result, options) }
+  claim if restarts.size == options.restarts { is_rated_by_recurrence(result, options) }
 
   matches = stability.matches(direction, restarts)
   recurrences = stability.recurrences(matches, options.min_correlation)
@@ -325,6 +345,22 @@ fn rated_source(
 // The more sources there are, the more rotations there are in which to find a chance pattern.
 fn noise_cutoff(source_count: Size) -> F64 { 2.0 + 2.0 * F64(source_count).sqrt() }
 
+// A lone noise-like source is fixed by the others. But any rotation of two is as good as another,
+// so restarts that agree on one have only found the same chance pattern.
+fn distrust_noise(edit sources: [Source]) {
+  // Nothing changes but the rating.
+  spec has_several = (old sources).count(source => source.is_noise_like) >= 2
+  claim every at, before in old sources {
+    is_reliable = before.is_reliable and not (before.is_noise_like and has_several)
+    identical(sources[at], Source { ..before, is_reliable })
+  }
+
+  if sources.count(source => source.is_noise_like) < 2 { return }
+  for edit source in sources {
+    if source.is_noise_like { source.is_reliable = false }
+  }
+}
+
 // It orders sources that are equally strong, by counting their earlier weights for more. With a
 // whole number in place of pi, different round weights could have the same total.
 fn lean_to_first(weights: [F64]) -> F64 {
@@ -347,16 +383,30 @@ spec fn is_recording(channels: [List<F64>]) -> Bool {
   }
 }
 
-spec fn is_rated_fairly(source: Source, options: Options) -> Bool {
-  found = source.matches.count(correlation => correlation >= options.min_correlation)
-  is_enough = match options.required_restarts {
-    some(required) => found >= required
-    none => found >= 2 and 5 * found >= 4 * options.restarts
-  }
+spec fn is_rated_fairly(source: Source, all: [Source], options: Options) -> Bool {
+  is_distinct = not source.is_noise_like or all.count(each => each.is_noise_like) == 1
+  is_counted_fairly(source, options)
+    and source.is_reliable == (recurs_enough(source, options) and is_distinct)
+}
 
-  source.matches.size == options.restarts
-    and source.recurrences == found
-    and source.is_reliable == is_enough
+spec fn is_rated_by_recurrence(source: Source, options: Options) -> Bool {
+  is_counted_fairly(source, options) and source.is_reliable == recurs_enough(source, options)
+}
+
+spec fn is_counted_fairly(source: Source, options: Options) -> Bool {
+  found = source.matches.count(correlation => correlation >= options.min_correlation)
+  source.matches.size == options.restarts and source.recurrences == found
+}
+
+spec fn recurs_enough(source: Source, options: Options) -> Bool {
+  match options.required_restarts {
+    some(required) => source.recurrences >= required
+    none => source.recurrences >= 2 and 5 * source.recurrences >= 4 * options.restarts
+  }
+}
+
+spec fn is_flagged_fairly(source: Source, source_count: Size) -> Bool {
+  source.is_noise_like == (source.non_gaussianity() <= 2.0 + 2.0 * F64(source_count).sqrt())
 }
 
 spec fn has_true_strength(source: Source) -> Bool {

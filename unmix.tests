@@ -221,17 +221,20 @@ test "channels that never vary have no sources" {
   expect separation.sources.is_empty() and separation.means == [2.0, 0.0]
 }
 
-// A chance pattern in the noise can recur too, and only its low non-Gaussianity gives it away.
-test "among channels of noise, the machines are reliable and most of the noise isn't" {
+test "among channels of noise, the machines are reliable and no chance pattern that recurs is" {
   var rng = random.new(5)
   truth = true_sources()
   channels = mix(bell_shaped(edit rng, 11, 11), truth + bell_shaped(edit rng, 8, 1000))
-  reliable = separated(channels).sources.filter(source => source.is_reliable)
-  expect reliable.size == 4
+  sources = separated(channels).sources
+  expect sources.count(source => source.recurrences >= 8) == 4
+
+  reliable = sources.filter(source => source.is_reliable)
+  expect reliable.size == 3
   expect truth.all(signal => reliable.any(found => correlation(found.signal, signal).abs() > 0.97))
-  for source in reliable {
+  for source in sources {
     is_machine = helpers.has_signal(truth, source.signal, 0.97)
     expect (source.non_gaussianity() > 2.0 * F64(11).sqrt()) == is_machine
+    expect source.is_noise_like != is_machine
   }
 }
 

@@ -27,6 +27,7 @@ test "of eight noisy sensors that hear three machines, five sources are noise" {
   expect separation.sources.count(source => source.is_one_of(machines)) == 3
   for source in separation.sources {
     expect source.is_noise_like == not source.is_one_of(machines)
+    expect source.is_reliable == source.is_one_of(machines)
   }
 
   expect rows_are_near(separation.without([]), channels, 1e-12)
@@ -43,6 +44,15 @@ test "the rush of a fan beside two machines is noise-like and reliable" {
     expect source.is_one_of(truth) and source.is_reliable
     expect source.is_noise_like == source.is_one_of(fan)
   }
+}
+
+test "two fans beside a machine aren't reliable, even if they recur every time" {
+  var rng = random.new(1)
+  machine = three_machines()[..1]
+  channels = mix(bell_shaped(edit rng, 3, 3), machine + bell_shaped(edit rng, 2, length))
+  sources = unmix.separate(channels, edit rng).sources
+  expect sources.size == 3 and sources.all(source => source.recurrences == 10)
+  for source in sources { expect source.is_reliable == source.is_one_of(machine) }
 }
 
 test "one channel of noise is noise-like, and reliable if it recurs" {

@@ -13,7 +13,7 @@ fn lone_restart(channels: Rows, edit rng: random.Rng, options: Options) -> Resta
   sources = unmix.separate(channels, edit rng, alone).sources
   Restart {
     signals: sources.map(source => source.signal),
-    settled: sources.filter(source => source.is_reliable).map(source => source.signal),
+    settled: sources.filter(source => source.recurrences == 1).map(source => source.signal),
   }
 }
 
@@ -51,6 +51,8 @@ fn check_against_model(seed: Int, options: Options, required: Int) {
   sources = unmix.separate(channels, edit rng, options).sources
   expect rng.next() == model_rng.next()
 
+  cutoff = 2.0 + 2.0 * F64(sources.size).sqrt()
+  noise_count = sources.count(source => source.non_gaussianity() <= cutoff)
   for source in sources {
     matches = plain_matches(source.signal, restarts)
     expect are_near(source.matches, matches, 1e-12)
@@ -60,7 +62,9 @@ fn check_against_model(seed: Int, options: Options, required: Int) {
       has_signal(restart.settled, source.signal, options.min_correlation)
     })
 
-    expect source.recurrences == found_in and source.is_reliable == (found_in >= required)
+    is_distinct = source.non_gaussianity() > cutoff or noise_count == 1
+    expect source.recurrences == found_in
+    expect source.is_reliable == (found_in >= required and is_distinct)
   }
 
   signals = sources.map(source => source.signal)
