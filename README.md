@@ -76,7 +76,7 @@ Pass options as in `unmix.Options { restarts: 20, max_sources: 3 }`. Their types
 - In a short recording, a real source may be noise-like, since its score grows with the square root of its length. The score takes the samples to be independent, so noise that varies slowly may not be noise-like, and may be called reliable. So may noise with only a few samples for each channel.
 - Sources that run in step, such as a tone and its harmonics, aren't independent. Two tones are told apart, but with more, or with other shapes, they may be rated unreliable or come back as reliable blends.
 
-The restarts share the cores. On four cores with the default options, 16 channels of 100,000 samples take about 1 second, 16 of a million about 8, and 64 of 100,000 about 25. bench/main.stet measures that.
+The restarts share the cores. On four cores with the default options, 16 channels of 100,000 samples take about 1.5 seconds, 16 of a million about 20, and 64 of 100,000 about 60. bench/main.stet measures that.
 
 ## What's proved
 These hold for every call that returns. That a call doesn't panic is only tested.
