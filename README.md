@@ -73,7 +73,8 @@ Pass options as in `unmix.Options { restarts: 20, max_sources: 3 }`. Their types
 - The sources have to reach all sensors at the same time, with no echoes, and there can't be more of them than sensors.
 - Real sensors add noise of their own, so every channel is independent, and the spare sources hold noise. If you know how many sources there are, set `max_sources`, which is also much faster.
 - No method of this kind can tell two bell-shaped sources apart, though every restart sees the same samples, so a chance pattern in them can recur. So if two or more sources are noise-like, none of those is reliable. A lone one, such as the rush of a fan beside two machines, is fixed by the others, and can be. Noise-like sources are still returned, ordered and used in rebuilding.
-- In a short recording, a real source may be noise-like, since its score grows with the square root of its length. The score takes the samples to be independent, so noise that varies slowly may not be noise-like, and may be called reliable. So may noise with only a few samples for each channel.
+- In a short recording, a real source may be noise-like, since its score grows with the square root of its length. One whose shape matches a bell's in all three of the score's ways is noise-like at any length.
+- The score takes the samples to be independent, so noise that varies slowly may not be noise-like, and may be called reliable. So may noise with only a few samples for each channel.
 - Sources that run in step, such as a tone and its harmonics, aren't independent. Two tones are told apart, but with more, or with other shapes, they may be rated unreliable or come back as reliable blends.
 
 The restarts share the cores. On four cores with the default options, 16 channels of 100,000 samples take about 1.5 seconds, 16 of a million about 20, and 64 of 100,000 about 60. bench/main.stet measures that.
