@@ -11,6 +11,9 @@ None.
 5. If I keep every source, reliable or not, I get the retained data back, within tolerance.
 6. Leaving a source out takes that source out of every channel, and nothing else.
 7. Bad input is refused with a reason. It never comes back as NaN or infinity.
+8. A fit gives the same signals and cleaned samples, to the last digit, however I split a recording into blocks, and whether or not it was saved and read back.
+9. What's in a skipped stretch never changes what's learned. That's exactly what I'd get, from the same seed, by cutting those samples out.
+10. Saved bytes that are cut short, have anything added or have any one byte changed are refused. Reading never crashes, whatever the bytes.
 
 ## Other rules
 - The user's random numbers are a seeded generator, a `random.Rng`.
@@ -27,3 +30,8 @@ None.
 - `max_sources` may keep the wrong ones among components that are over 1e150 times weaker than the strongest. `discarded` still says what was lost.
 - `restarts` has no upper limit, so a huge one runs out of memory or time.
 - A channel keeps its mean whichever sources are left out. Naming a source twice leaves it out once.
+- An empty stretch may be anywhere from the first sample to just after the last, and is refused beyond those. Of several bad stretches, the reason names the first. One that's both backward and outside is called backward.
+- A skipped sample that's too far from the learned ones is only found after learning, so that refusal has used the random numbers.
+- A fit makes its signals from the channels that were counted as independent. So a copied or summed channel has no effect on them, like a flat one, and may hold any sample within ±1e300. If it stops following the others, the difference is all in its own `discarded`.
+- A channel that varied only by rounding keeps its weights, which are as small as that rounding. So a fit rebuilds it as its mean plus those times the signals. One that never varied is rebuilt as exactly its mean.
+- A saved fit's checksum is against accidents. Bytes that were forged with a right one are read if they have a fit's shape and its numbers are in range, and their order, signs and ratings are taken on trust.
