@@ -5,6 +5,7 @@
 
 import math
 import ./matrix { Matrix }
+import ./recipe { Exponent, Recipe, Removal, Step }
 
 // A channel that was computed from others is off by a few steps in its last digit. What varies by
 // no more than this many such steps isn't a signal.
@@ -21,11 +22,20 @@ pub data Whitened {
 
   // For each channel, the root mean square of the part that the signals leave out.
   discarded: List<F64>,
+
+  // It has to record all that's done to a sample here, in the same order.
+  recipe: Recipe,
 }
 
 // The part of a channel that no signal explains yet. It's divided by 2^exponent, so that its
 // squares neither overflow nor underflow, whatever the channel's units.
-type Residual { samples: List<F64>, exponent: Int, mean: F64, floor: F64 }
+type Residual {
+  samples: List<F64>,
+  exponent: Exponent,
+  rough_mean: F64,
+  removed: Removal,
+  floor: F64,
+}
 
 fn Residual.new(channel: [F64], noise_floor: F64) -> Residual {
   peak = matrix.peak(channel)
@@ -34,14 +44,16 @@ fn Residual.new(channel: [F64], noise_floor: F64) -> Residual {
 
   // The second pass removes the first one's rounding error, which a large offset magnifies.
   rough_mean = center(edit samples)
-  mean = rough_mean + center(edit samples)
+  removed = Removal { mean: center(edit samples), shares: [] }
 
   step = (peak.nextafter(F64.infinity()) - peak).ldexp(-exponent)
   floor = max(noise_floor * root_mean_square(samples), rounding_steps * step)
-  Residual { samples, exponent, mean, floor }
+  Residual { samples, exponent, rough_mean, removed, floor }
 }
 
 fn Residual.in_channel_units(self, value: F64) -> F64 { value.ldexp(@exponent) }
+
+fn Residual.mean(self) -> F64 { @in_channel_units(@rough_mean + @removed.mean) }
 
 fn Residual.times_floor(self) -> F64 { root_mean_square(@samples) / @floor }
 
@@ -52,35 +64,38 @@ pub fn whiten(channels: [List<F64>], noise_floor: F64) -> Whitened {
   claim result.signals.size <= channels.size
 
   var residuals = channels.map(channel => Residual(channel, noise_floor))
-  var signals = Matrix(), weights = Matrix()
+  var signals = Matrix(), weights = Matrix(), steps = List<Step>()
   for _ in channels {
     clarities = residuals.map(residual => residual.times_floor())
     if matrix.peak(clarities) <= 1.0 { break }
 
     // At first the channels usually tie, and the rounding that their units cause mustn't decide.
-    signal = next_signal(residuals[matrix.leading(clarities)].samples, signals)
+    (signal, step) = next_signal(residuals, matrix.leading(clarities), signals)
     var row = List<F64>()
     for edit residual in residuals {
       weight = remove_signal(edit residual.samples, signal)
+      residual.removed.shares.push(weight)
       row.push(residual.in_channel_units(weight))
     }
 
     signals.push(signal)
     weights.push(row)
+    steps.push(step)
   }
 
   Whitened {
-    means: residuals.map(residual => residual.in_channel_units(residual.mean)),
+    means: residuals.map(residual => residual.mean()),
     signals,
     weights,
     discarded: residuals.map(each => each.in_channel_units(root_mean_square(each.samples))),
+    recipe: Recipe { steps },
   }
 }
 
 // Keeps the `count` directions that hold most of the channels' variance, which are their principal
 // components, and counts the others as discarded.
 pub fn Whitened.keep_strongest(edit self, count: Int) {
-  require count >= 1
+  require count >= 1, @recipe.strongest is none
   claim @signals.size == min(count, old @signals.size)
 
   if @signals.size <= count { return }
@@ -100,16 +115,27 @@ pub fn Whitened.keep_strongest(edit self, count: Int) {
 
   @signals = matrix.product(directions[..count], @signals)
   @weights = matrix.product(directions[..count], @weights)
+  @recipe.strongest = copy directions[..count]
 }
 
 // The mean and the earlier signals are removed once more, since scaling up a small residual also
 // scales up the traces of them that rounding left.
-fn next_signal(residual: [F64], earlier: [List<F64>]) -> List<F64> {
-  var samples = copy residual
-  _ = center(edit samples)
-  for signal in earlier { _ = remove_signal(edit samples, signal) }
+fn next_signal(residuals: [Residual], channel: Size, earlier: [List<F64>]) -> (List<F64>, Step) {
+  residual = residuals[channel]
+  var samples = copy residual.samples
+  var second = Removal { mean: center(edit samples), shares: [] }
+  for signal in earlier { second.shares.push(remove_signal(edit samples, signal)) }
   deviation = root_mean_square(samples)
-  samples.map(sample => sample / deviation)
+  step = Step {
+    channel,
+    exponent: residual.exponent,
+    rough_mean: residual.rough_mean,
+    first: residual.removed,
+    second,
+    deviation,
+  }
+
+  (samples.map(sample => sample / deviation), step)
 }
 
 // Subtracts the multiple of a signal of variance 1 that fits the samples best, and returns it.

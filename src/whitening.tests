@@ -164,3 +164,26 @@ test "what's reported as discarded is what's missing" (seed: u32, sensors: Count
     expect whitened.discarded[at].is_near(distance(channel, channels[at]), 1e-12)
   }
 }
+
+test "the recipe gives the same signals again, to the last digit" (
+  seed: u32,
+  sensors: Count,
+  sources: Count,
+  kept: Count,
+) {
+  var rng = random.new(seed)
+  mixed = mix(bell_shaped(edit rng, sensors, sources), bell_shaped(edit rng, sources, 20))
+  channels = mixed.map(samples => {
+    (scale, offset) = ([1e-315, 1.0, 1e285][rng.below(3)], [0.0, 1e13][rng.below(2)])
+    samples.map(sample => (sample + 1e-8 * rng.normal() + offset) * scale)
+  })
+
+  var whitened = whiten(channels, each(1e-9, 1e-6))
+  whitened.keep_strongest(kept)
+  expect whitened.recipe.follow(channels) == whitened.signals
+}
+
+test "the recipe keeps the mean and the scale that it learned, and reads no flat channel" {
+  learned = whiten([[1e-300; 4], [7.0, 3.0, 7.0, 3.0]], 1e-6).recipe
+  expect learned.follow([[1e300, 0.0], [5.0, 11.0]]) == [[0.0, 3.0]]
+}
