@@ -3,13 +3,14 @@
 
 pub module
 
-part proofs/without
+part fit, proofs/without
 
 import math
 import parallel
 import random
 import ./src/fast_ica { Output }
 import ./src/matrix { Matrix }
+import ./src/recipe { Recipe }
 import ./src/stability
 import ./src/whitening { Whitened }
 
@@ -51,6 +52,8 @@ pub type InputError =
   | uneven_channel(channel: Size)
   | bad_sample(channel: Size, sample: Size)
   | too_few_restarts
+  | wrong_channel_count(expected: Size)
+  | too_far(sample: Size)
 
 InputError is Shown {
   fn text(self) -> Text {
@@ -60,12 +63,15 @@ InputError is Shown {
       :bad_sample(channel, sample) =>
         "sample {sample} of channel {channel} isn't a number within ±{max_magnitude}"
       :too_few_restarts => "required_restarts is more than restarts"
+      :wrong_channel_count(expected) =>
+        "the fit needs exactly {expected.with_noun("channel", "channels")}"
+      :too_far(sample) => "sample {sample} is so far from the learned ones that it could overflow"
     }
   }
 }
 
 pub type Source {
-  // It has mean 0 and variance 1.
+  // It has mean 0 and variance 1 over the samples that were learned from.
   pub signal: List<F64>,
 
   // How much of the signal is in each channel, in that channel's units. The largest is positive.
@@ -87,6 +93,12 @@ pub type Source {
   // The last digits of a length vary with the random numbers, and mustn't decide the order. So
   // sources whose weights' lengths tie all hold the greatest of those here.
   tied_length: F64,
+
+  // The non-Gaussianity of the samples that were learned from.
+  score: F64,
+
+  // How much of each white signal is in this one.
+  direction: List<F64>,
 }
 
 Source is Equal
@@ -96,13 +108,15 @@ Source is Equal
 pub fn Source.strength(self) -> F64 { @tied_length }
 
 // The mean of the matches, which is 1 if every restart found exactly this source.
-pub fn Source.stability(self) -> F64 { math.sum(@matches) / F64(@matches.size) }
+pub fn Source.stability(self) -> F64 { mean_match(@matches) }
+
+fn mean_match(matches: [F64]) -> F64 { math.sum(matches) / F64(matches.size) }
 
 // How many standard errors the signal is from bell-shaped noise, if its samples are independent.
 // Being lopsided and resting at its mean each count a third as much as being flat or peaked. Every
 // restart sees the same samples, so a chance pattern in noise can recur, and this tells it from a
 // real source, whose score grows with its length.
-pub fn Source.non_gaussianity(self) -> F64 { fast_ica.non_gaussianity(@signal) }
+pub fn Source.non_gaussianity(self) -> F64 { @score }
 
 pub type Separation {
   // The strongest comes first.
@@ -113,17 +127,21 @@ pub type Separation {
   // For each channel, the root mean square of the part that wasn't retained.
   pub readonly discarded: List<F64>,
   pub readonly sample_count: Size,
+  recipe: Recipe,
 }
   // A proof can't follow the numerics, so these are checked whenever a Separation is made.
   where are_finite(means) and are_finite(discarded) and discarded.size == means.size,
     sources.all(source => source.weights.size == means.size),
     sources.all(source => source.signal.size == sample_count and source.is_finite())
 
+Separation is Equal
+
 fn Source.is_finite(self) -> Bool {
   are_finite(@signal)
     and are_finite(@weights)
     and are_finite(@matches)
     and @strength().is_finite()
+    and @score.is_finite()
     and lean_to_first(@weights).is_finite()
 }
 
@@ -254,6 +272,7 @@ pub fn separate(
     means: whitened.means,
     discarded: whitened.discarded,
     sample_count: channels[0].size,
+    recipe: whitened.recipe,
   }
 }
 
@@ -325,20 +344,24 @@ fn rated_source(
   recurrences = stability.recurrences(matches, options.min_correlation)
   var signal = matrix.blend(direction, whitened.signals)
   var weights = matrix.blend(direction, whitened.weights)
-  if weights[matrix.leading(weights)] < 0.0 {
+  is_turned_over = weights[matrix.leading(weights)] < 0.0
+  if is_turned_over {
     signal = signal.map(sample => -sample)
     weights = weights.map(weight => -weight)
   }
 
   tied_length = matrix.greatest_tie(matrix.length(weights), all_lengths)
+  score = fast_ica.non_gaussianity(signal)
   Source {
     signal,
     weights,
     matches,
     recurrences,
-    is_noise_like: fast_ica.non_gaussianity(signal) <= noise_cutoff(all_lengths.size),
+    is_noise_like: score <= noise_cutoff(all_lengths.size),
     is_reliable: recurrences >= options.required_recurrences(),
     tied_length,
+    score,
+    direction: direction.map(factor => if is_turned_over { -factor } else { factor }),
   }
 }
 

@@ -159,6 +159,7 @@ test "a source with a NaN or an infinity in it doesn't pass for finite" {
   expect not Source { ..good, weights: bad }.is_finite()
   expect not Source { ..good, matches: bad }.is_finite()
   expect not Source { ..good, tied_length: bad[1] }.is_finite()
+  expect not Source { ..good, score: bad[1] }.is_finite()
 }
 
 test "more sensors than sources give no more sources" {
@@ -334,4 +335,7 @@ test "a refusal says what's wrong" {
   expect "{InputError.bad_sample(1, 2)}" == "sample 2 of channel 1 isn't a number within ±1e+300"
   expect "{NoSuchSource { index: 3 }}" == "there's no source 3"
   expect "{InputError.too_few_restarts}" == "required_restarts is more than restarts"
+  expect "{InputError.wrong_channel_count(3)}" == "the fit needs exactly 3 channels"
+  expect "{InputError.too_far(4)}"
+    == "sample 4 is so far from the learned ones that it could overflow"
 }

@@ -1,0 +1,124 @@
+// What a separation learned about the sensors, and how that's used on new samples.
+
+part of unmix
+
+// The most that one moment's signals may add up to, each times its source's gain. Adding a mean to
+// that, or taking it from a sample, can't overflow. The samples that were learned from stay under
+// it, since theirs add up to at most max_magnitude times the square root of how many there are in
+// all.
+pub const max_load = 1e307
+
+// A Source without its signal. The fields and methods mean what they do there.
+pub type LearnedSource {
+  pub weights: List<F64>,
+  pub matches: List<F64>,
+  pub recurrences: Size,
+  pub is_noise_like: Bool,
+  pub is_reliable: Bool,
+  tied_length: F64,
+  score: F64,
+  direction: List<F64>,
+}
+
+LearnedSource is Equal
+
+pub fn LearnedSource.strength(self) -> F64 { @tied_length }
+
+pub fn LearnedSource.stability(self) -> F64 { mean_match(@matches) }
+
+pub fn LearnedSource.non_gaussianity(self) -> F64 { @score }
+
+fn Source.learned(self) -> LearnedSource {
+  LearnedSource {
+    weights: @weights,
+    matches: @matches,
+    recurrences: @recurrences,
+    is_noise_like: @is_noise_like,
+    is_reliable: @is_reliable,
+    tied_length: @tied_length,
+    score: @score,
+    direction: @direction,
+  }
+}
+
+fn LearnedSource.with_signal(self, take signal: List<F64>) -> Source {
+  Source {
+    signal,
+    weights: @weights,
+    matches: @matches,
+    recurrences: @recurrences,
+    is_noise_like: @is_noise_like,
+    is_reliable: @is_reliable,
+    tied_length: @tied_length,
+    score: @score,
+    direction: @direction,
+  }
+}
+
+// What was learned, without any samples.
+pub type Fit {
+  // They're in the separation's order.
+  pub readonly sources: List<LearnedSource>,
+  pub readonly independent_channels: Size,
+  pub readonly means: List<F64>,
+  recipe: Recipe,
+}
+
+Fit is Equal
+
+pub fn Separation.fit(self) -> Fit {
+  Fit {
+    sources: @sources.map(source => source.learned()),
+    independent_channels: @independent_channels,
+    means: @means,
+    recipe: @recipe,
+  }
+}
+
+// Separates new samples from the same sensors, in the same order, and learns nothing from them.
+// Only the result's signals, `discarded` and `sample_count` are about these samples.
+pub fn Fit.apply(self, channels: [List<F64>]) -> Separation fails InputError {
+  if channels.size != @means.size { fail :wrong_channel_count(@means.size) }
+  check_channels(channels)
+
+  white = @recipe.follow(channels)
+  sources = @sources.map(source => source.with_signal(matrix.blend(source.direction, white)))
+  sample_count = channels[0].size
+  check_loads(sources, sample_count)
+
+  var separation = Separation {
+    sources,
+    independent_channels: @independent_channels,
+    means: @means,
+    discarded: @means.map(_ => 0.0),
+    sample_count,
+    recipe: @recipe,
+  }
+
+  separation.discarded = List.filled_by(channels.size, channel => {
+    rms_difference(separation.rebuilt_channel(channel, []), channels[channel])
+  })
+
+  separation
+}
+
+// Each moment is judged alone, so that how a recording is split doesn't decide what's refused.
+fn check_loads(sources: [Source], sample_count: Size) fails InputError {
+  var loads = List.filled(sample_count, 0.0)
+  for source in sources {
+    gain = max(1.0, matrix.peak(source.weights))
+    for at, sample in source.signal { loads[at] += gain * sample.abs() }
+  }
+
+  // A signal that has overflowed may be a NaN.
+  if loads.find_where(load => load.is_nan() or load > max_load) is some(at) { fail :too_far(at) }
+}
+
+// The root mean square of the differences. They're scaled first, so that they can be squared.
+fn rms_difference(take rebuilt: List<F64>, original: [F64]) -> F64 {
+  var differences = rebuilt
+  matrix.add_scaled(edit differences, -1.0, original)
+  peak = matrix.peak(differences)
+  if peak == 0.0 { return 0.0 }
+  peak * (math.sum_of(differences, each => (each / peak).powi(2)) / F64(original.size)).sqrt()
+}

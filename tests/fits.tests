@@ -1,0 +1,116 @@
+// Checks from outside the package what a fit does with new samples.
+
+import unmix
+import ../src/helpers { Rows, are_near, correlation, distance, mean, rows_are_near }
+import ./workshop { first_recording, heard, later_machines, machines, separated, signals_of }
+
+test "a fit holds what its separation learned, and gives it the same samples again" {
+  separation = separated(first_recording())
+  fit = separation.fit()
+  expect fit.independent_channels == 3 and fit.means == separation.means and fit.sources.size == 3
+  for at, learned in fit.sources {
+    source = separation.sources[at]
+    expect learned.weights == source.weights and learned.strength() == source.strength()
+    expect learned.matches == source.matches and learned.stability() == source.stability()
+    expect learned.non_gaussianity() == source.non_gaussianity()
+    expect learned.recurrences == 10 and learned.is_reliable and not learned.is_noise_like
+  }
+
+  again = fit.apply(first_recording())
+  expect again.sources == separation.sources and again.without([1]) == separation.without([1])
+}
+
+test "a machine that's three times as loud keeps its number, and swings three times as far" {
+  fit = separated(first_recording()).fit()
+  truth = later_machines()
+  expect correlation(separated(heard(truth)).sources[0].signal, truth[2]).abs() >= 0.99
+
+  later = fit.apply(heard(truth))
+  expect later.fit() == fit and later.sample_count == 4000
+  for at, source in later.sources { expect correlation(source.signal, truth[at]) >= 0.99 }
+
+  pump = later.sources[2].signal
+  expect mean(pump).is_near(1.28, 0.05)
+  expect distance(pump, List.filled(4000, mean(pump))).is_near(2.99, 0.05)
+  expect rows_are_near(later.without([0]), heard(machines(8000, 12_000, [0.0, 1.0, 3.0])), 0.05)
+  expect rows_are_near(later.without([]), heard(truth), 1e-12)
+}
+
+test "a channel that was flat has no effect, and is rebuilt as its mean" {
+  fit = separated([[1.0, 3.0, 1.0, 3.0], [7.0, 7.0, 7.0, 7.0]]).fit()
+  later = fit.apply([[2.0, 5.0, -1.0], [7.0, 9.0, 7.0]])
+  expect signals_of(later) == [[0.0, 3.0, -3.0]]
+  expect later.without([]) == [[2.0, 5.0, -1.0], [7.0, 7.0, 7.0]]
+  expect later.without([0]) == [[2.0, 2.0, 2.0], [7.0, 7.0, 7.0]]
+  expect are_near(later.discarded, [0.0, 1.1547], 1e-4)
+  expect later.without([1]) fails unmix.NoSuchSource { index: 1 }
+}
+
+test "a channel that was flat may hold any sample, whatever its level was" {
+  (level, sample) = (each(0.0, 5e-324, 0.1, -1e300), each(1e-300, 1e300))
+  fit = separated([[level; 6], [1.0, 3.0, 1.0, 3.0, 1.0, 3.0]]).fit()
+  later = fit.apply([[sample], [5.0]])
+  expect signals_of(later) == [[3.0]] and later.without([]) == [[level], [5.0]]
+  expect later.discarded == [(sample - level).abs(), 0.0]
+}
+
+test "a fit with no sources retains only its means" {
+  later = separated([[2.0], [0.0]]).fit().apply([[5.0, -1.0], [0.0, 0.0]])
+  expect later.sources.is_empty() and later.discarded == [3.0, 0.0]
+  expect later.without([]) == [[2.0, 2.0], [0.0, 0.0]]
+}
+
+test "a machine that has started since shows in what wasn't retained" {
+  fit = separated(heard(machines(0, 8000, [1.0, 1.0, 0.0]))).fit()
+  expect fit.sources.size == 2
+  quiet = fit.apply(heard(machines(8000, 12_000, [1.0, 1.0, 0.0])))
+  expect quiet.discarded.all(missing => missing < 1e-9)
+
+  started = fit.apply(heard(machines(8000, 12_000)))
+  expect started.sources.size == 2 and started.discarded.any(missing => missing > 0.3)
+}
+
+test "blocks of any size give the same samples, to the last digit" {
+  fit = separated(first_recording()).fit()
+  channels = heard(later_machines())
+  var joined: Rows = List.filled(6, List<F64>()), start = 0
+  for size in [1, 7, 512, 3480] {
+    block = fit.apply(channels.map(samples => copy samples[start..start + size]))
+    for at, samples in signals_of(block) + block.without([0]) { joined[at].extend(samples) }
+    start += size
+  }
+
+  whole = fit.apply(channels)
+  expect joined == signals_of(whole) + whole.without([0])
+}
+
+test "bad new samples are refused with a reason" {
+  fit = separated(first_recording()).fit()
+  expect fit.apply([]) fails :wrong_channel_count(3)
+  expect fit.apply([[1.0], [1.0]]) fails :wrong_channel_count(3)
+  expect fit.apply([[1.0], [1.0], [1.0], [1.0]]) fails :wrong_channel_count(3)
+  expect fit.apply([[1.0], [1.0], [1.0, 2.0]]) fails :uneven_channel(2)
+  expect fit.apply([[], [], []]) fails :no_samples
+  for bad in [F64.nan(), F64.infinity(), -1.1e300] {
+    expect fit.apply([[1.0, 2.0], [1.0, 2.0], [1.0, bad]]) fails :bad_sample(2, 1)
+  }
+}
+
+test "a sample whose signal could overflow is refused" {
+  fit = separated([[1e-300, 3e-300, 1e-300, 3e-300]]).fit()
+  expect rows_are_near(signals_of(fit.apply([[5e-300]])), [[3.0]], 1e-12)
+  expect fit.apply([[1e300]]) fails :too_far(0)
+
+  // The limit is a signal of 1e307.
+  expect fit.apply([[0.99e7, -0.99e7]]).without([]) is [[high, _]] and high.is_near(0.99e7, 1e-6)
+  expect fit.apply([[0.0, each(1.01e7, -1.01e7)]]) fails :too_far(1)
+}
+
+// The channels were almost copies, so a difference between them is a huge amount of both sources.
+test "a sample whose signals are finite is refused if a rebuilt channel could overflow" {
+  (a, b) = ([1.0, -1.0, 1.0, -1.0], [1.0, 1.0, -1.0, -1.0])
+  channels = helpers.mix([[1e299, 1e299], [1e299, 1.00000001e299]], [a, b])
+  fit = separated(channels, unmix.Options { noise_floor: 1e-9 }).fit()
+  expect fit.apply([[0.0, 1e300], [0.0, -1e300]]) fails :too_far(1)
+  expect fit.apply([[1e298], [-1e298]]).without([0]).all(samples => samples[0].is_finite())
+}

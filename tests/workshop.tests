@@ -1,0 +1,33 @@
+// Three machines and the three sensors that hear them, which several files of tests share.
+
+import random
+import unmix { Options, Separation }
+import ../src/helpers { Rows, mix }
+
+// A sine wave, a sawtooth and a pump, from one time up to another.
+pub fn machines(start: Int, end: Int, loudness: [F64; 3] = [1.0; 3]) -> Rows {
+  times = List.filled_by(end - start, at => start + at)
+  [
+    times.map(time => loudness[0] * (0.31 * F64(time)).sin()),
+    times.map(time => loudness[1] * (F64(time % 37) / 18.0 - 1.0)),
+    times.map(time => if time % 101 < 30 { loudness[2] } else { 0.0 }),
+  ]
+}
+
+pub fn heard(signals: Rows) -> Rows {
+  mix([[1.0, 0.6, 0.3], [0.4, 1.0, -0.5], [-0.3, 0.5, 0.8]], signals)
+}
+
+pub fn first_recording() -> Rows { heard(machines(0, 8000)) }
+
+// The pump has become three times as loud.
+pub fn later_machines() -> Rows { machines(8000, 12_000, [1.0, 1.0, 3.0]) }
+
+pub fn separated(channels: Rows, options: Options = Options {}) -> Separation {
+  var rng = random.new(1)
+  unmix.separate(channels, edit rng, options)
+}
+
+pub fn signals_of(separation: Separation) -> Rows {
+  separation.sources.map(source => source.signal)
+}
