@@ -3,6 +3,7 @@
 import random
 import unmix { Options, Separation }
 import ../src/helpers { Rows, are_white, bell_shaped, distance, mix }
+import ./workshop { signals_of }
 
 type Few = Int where 1 <= it <= 5
 type Length = Int where 1 <= it <= 24
@@ -21,18 +22,21 @@ data Settings {
 
 fn peak(values: [F64]) -> F64 { values.map(value => value.abs()).max() else 0.0 }
 
+fn Settings.options(self) -> Options {
+  Options {
+    restarts: @restarts,
+    required_restarts: min(@required_restarts, @restarts),
+    min_correlation: @min_correlation,
+    max_sources: @max_sources,
+    noise_floor: @noise_floor,
+    max_iterations: @max_iterations,
+  }
+}
+
 // Separates the channels, checks every rule, and returns how many are independent.
 fn check_rules(channels: Rows, settings: Settings) -> Int {
   var rng = random.new(settings.seed)
-  options = Options {
-    restarts: settings.restarts,
-    required_restarts: min(settings.required_restarts, settings.restarts),
-    min_correlation: settings.min_correlation,
-    max_sources: settings.max_sources,
-    noise_floor: settings.noise_floor,
-    max_iterations: settings.max_iterations,
-  }
-
+  options = settings.options()
   separation = unmix.separate(channels, edit rng, options)
   expect separation.independent_channels <= min(channels.size, channels[0].size - 1)
   expect are_white(separation.sources.map(source => source.signal))
@@ -47,6 +51,10 @@ fn check_rules(channels: Rows, settings: Settings) -> Int {
 
   expect separation.sources.map(source => -source.strength()).is_sorted()
   check_rebuilding(channels, separation, options)
+
+  again = separation.fit().apply(channels)
+  expect again.sources == separation.sources and again.without([]) == separation.without([])
+  check_rebuilding(channels, again, options)
   separation.independent_channels
 }
 
@@ -85,13 +93,96 @@ test "channels of -1, 0 and 1" (levels: [[Level; 5]; 4], settings: Settings) {
 test "mixtures in any units" (sources: Few, sensors: Few, length: Length, settings: Settings) {
   var rng = random.new(settings.seed)
   mixed = mix(bell_shaped(edit rng, sensors, sources), bell_shaped(edit rng, sources, length))
-  channels = mixed.map(samples => {
+  expect check_rules(in_any_units(mixed, edit rng), settings) <= sources
+}
+
+fn in_any_units(channels: Rows, edit rng: random.Rng) -> Rows {
+  channels.map(samples => {
     scale = [1e-315, 1e-200, 1e-6, 1.0, 1e200, 1e285][rng.below(6)]
     offset = [0.0, 1.0, 1e6, 1e13][rng.below(4)]
     samples.map(sample => (sample + offset) * scale)
   })
+}
 
-  expect check_rules(channels, settings) <= sources
+fn moment(channels: Rows, at: Int) -> Rows { channels.map(samples => [samples[at]]) }
+
+// Checks the rules for samples that needn't be anything like those that were learned from.
+fn check_new_samples(fit: unmix.Fit, channels: Rows) {
+  whole = fit.apply(channels) catch :too_far(at) {
+    expect fit.apply(moment(channels, at)) fails :too_far(0)
+    for earlier in 0..at { expect fit.apply(moment(channels, earlier)) succeeds }
+    return
+  }
+
+  expect whole.fit() == fit
+  for count in 0..=fit.sources.size {
+    unwanted = List.filled_by(count, index => index)
+    cleaned = whole.without(unwanted)
+    expect cleaned.all(samples => samples.all(sample => sample.is_finite()))
+    for at in 0..whole.sample_count {
+      alone = fit.apply(moment(channels, at))
+      expect alone.without(unwanted) == moment(cleaned, at)
+      expect signals_of(alone) == moment(signals_of(whole), at)
+    }
+  }
+
+  for at, rebuilt in whole.without([]) {
+    unit = max(peak(channels[at] + rebuilt), F64.smallest_normal())
+    missing = distance(rebuilt.map(each => each / unit), channels[at].map(each => each / unit))
+    expect missing.is_near(whole.discarded[at] / unit, 1e-12)
+  }
+}
+
+test "new samples in any units get finite answers or a refusal, alone or together" (
+  sources: Few,
+  sensors: Few,
+  length: Length,
+  settings: Settings,
+) {
+  var rng = random.new(settings.seed)
+  mixed = mix(bell_shaped(edit rng, sensors, sources), bell_shaped(edit rng, sources, length))
+  fit = unmix.separate(in_any_units(mixed, edit rng), edit rng, settings.options()).fit()
+  check_new_samples(fit, in_any_units(bell_shaped(edit rng, sensors, 5), edit rng))
+}
+
+test "any new numbers" (learned: [[Sample; 4]; 2], later: [[Sample; 3]; 2], settings: Settings) {
+  var rng = random.new(settings.seed)
+  channels: Rows = learned.map(row => row.map(sample => F64(sample)))
+  fit = unmix.separate(channels, edit rng, settings.options()).fit()
+  check_new_samples(fit, later.map(row => row.map(sample => F64(sample))))
+}
+
+// The new samples are built from the weights alone, so what a fit should make of them is known.
+test "a fit undoes its own weights" (sources: Few, sensors: Few, settings: Settings) {
+  var rng = random.new(settings.seed)
+  mixed = mix(bell_shaped(edit rng, sensors, sources), bell_shaped(edit rng, sources, 20))
+  fit = unmix.separate(mixed, edit rng, settings.options()).fit()
+  signals = bell_shaped(edit rng, fit.sources.size, 4)
+  sensed =
+    List.filled_by(sensors, at => fit.sources.map(each => each.weights[at]) + [fit.means[at]])
+  steady: Rows = [[1.0; 4]]
+  later = fit.apply(mix(sensed, signals + steady))
+  expect helpers.rows_are_near(signals_of(later), signals, 1e-6)
+  for index in 0..signals.size {
+    var quieted = signals + steady
+    quieted[index].fill(0.0)
+    expect helpers.rows_are_near(later.without([index]), mix(sensed, quieted), 1e-9)
+  }
+}
+
+// Channels that were almost copies make for huge signals that cancel, and those cost digits.
+test "with a source for each channel, any new samples come back" (seed: u32, sensors: Few) {
+  var rng = random.new(seed)
+  (apart, common) = (each(1.0, 1e-7), bell_shaped(edit rng, 1, 20)[0])
+  learned = List.filled_by(sensors, _ => common.map(sample => sample + apart * rng.normal()))
+  options = Options { restarts: 1, max_iterations: 5, noise_floor: 1e-9 }
+  fit = unmix.separate(learned, edit rng, options).fit()
+  channels = bell_shaped(edit rng, sensors, 4)
+  later = fit.apply(channels)
+  swing = max(1.0, peak(signals_of(later).map(signal => peak(signal))))
+  for at, rebuilt in later.without([]) {
+    expect distance(rebuilt, channels[at]) <= 1e-12 * peak(learned[at]) * swing
+  }
 }
 
 // The restarts are left out, since each takes memory. These channels converge in a few iterations.
@@ -124,6 +215,7 @@ test "a million samples add no source and lose no accuracy" {
   separation = unmix.separate(channels, edit rng, options)
   expect separation.sources.size == 2
   expect helpers.rows_are_near(separation.without([]), channels, 1e-12)
+  expect separation.fit().apply(channels).sources == separation.sources
 }
 
 // Gaussian elimination in whole numbers, so nothing is rounded.
