@@ -81,25 +81,29 @@ pub fn Fit.apply(self, channels: [List<F64>]) -> Separation fails InputError {
   if channels.size != @means.size { fail :wrong_channel_count(@means.size) }
   check_channels(channels)
 
-  white = @recipe.follow(channels)
-  sources = @sources.map(source => source.with_signal(matrix.blend(source.direction, white)))
-  sample_count = channels[0].size
-  check_loads(sources, sample_count)
-
-  var separation = Separation {
-    sources,
-    independent_channels: @independent_channels,
-    means: @means,
-    discarded: @means.map(_ => 0.0),
-    sample_count,
-    recipe: @recipe,
-  }
-
+  var separation = @cover(channels, discarded: @means.map(_ => 0.0))
   separation.discarded = List.filled_by(channels.size, channel => {
     rms_difference(separation.rebuilt_channel(channel, []), channels[channel])
   })
 
   separation
+}
+
+// Gives each source its signal for these channels, which have been checked.
+fn Fit.cover(self, channels: [List<F64>], take discarded: List<F64>) -> Separation
+    fails InputError {
+  white = @recipe.follow(channels)
+  sources = @sources.map(source => source.with_signal(matrix.blend(source.direction, white)))
+  sample_count = channels[0].size
+  check_loads(sources, sample_count)
+  Separation {
+    sources,
+    independent_channels: @independent_channels,
+    means: @means,
+    discarded,
+    sample_count,
+    recipe: @recipe,
+  }
 }
 
 // Each moment is judged alone, so that how a recording is split doesn't decide what's refused.

@@ -12,6 +12,7 @@ import ./src/fast_ica { Output }
 import ./src/matrix { Matrix }
 import ./src/recipe { Recipe }
 import ./src/stability
+import ./src/stretches
 import ./src/whitening { Whitened }
 
 // A rebuilt sample can exceed its channel's peak by the square root of the number of samples, and
@@ -20,6 +21,7 @@ pub const max_magnitude = 1e300
 
 pub type Positive = Int where it >= 1
 pub type MinCorrelation = stability.MinCorrelation
+pub type Stretch = stretches.Stretch
 
 // Below the lower limit, rounding errors in a long recording would count as sources.
 pub type NoiseFloor = F64 where 1e-9 <= it < 1.0
@@ -44,14 +46,21 @@ pub data Options {
 
   // The most iterations in one restart. One that lands on blends of sources gets as many again.
   max_iterations: Positive = 200,
+
+  // Stretches to keep out of the learning, each as its first sample and the one after its last.
+  // They may overlap, be empty, and come in any order.
+  skipped: List<Stretch> = [],
 }
 
-// Channels and samples are numbered from 0.
+// Channels, samples and stretches are numbered from 0.
 pub type InputError =
   | no_samples
   | uneven_channel(channel: Size)
   | bad_sample(channel: Size, sample: Size)
   | too_few_restarts
+  | backward_stretch(stretch: Size)
+  | stretch_outside(stretch: Size)
+  | all_skipped
   | wrong_channel_count(expected: Size)
   | too_far(sample: Size)
 
@@ -63,6 +72,9 @@ InputError is Shown {
       :bad_sample(channel, sample) =>
         "sample {sample} of channel {channel} isn't a number within ±{max_magnitude}"
       :too_few_restarts => "required_restarts is more than restarts"
+      :backward_stretch(stretch) => "skipped stretch {stretch} ends before it starts"
+      :stretch_outside(stretch) => "skipped stretch {stretch} reaches outside the recording"
+      :all_skipped => "every sample is skipped, so there's nothing to learn from"
       :wrong_channel_count(expected) =>
         "the fit needs exactly {expected.with_noun("channel", "channels")}"
       :too_far(sample) => "sample {sample} is so far from the learned ones that it could overflow"
@@ -124,7 +136,8 @@ pub type Separation {
   pub readonly independent_channels: Size,
   pub readonly means: List<F64>,
 
-  // For each channel, the root mean square of the part that wasn't retained.
+  // For each channel, the root mean square of the part that wasn't retained. Skipped samples don't
+  // count.
   pub readonly discarded: List<F64>,
   pub readonly sample_count: Size,
   recipe: Recipe,
@@ -251,6 +264,19 @@ pub fn separate(
     fail :too_few_restarts
   }
 
+  check_stretches(options.skipped, channels[0].size)
+  if options.skipped.all(((start, end)) => start == end) {
+    return learn(channels, edit rng, options)
+  }
+
+  kept = stretches.kept_positions(channels[0].size, options.skipped)
+  if kept.is_empty() { fail :all_skipped }
+  learned = learn(stretches.samples_at(channels, kept), edit rng, options)
+  learned.fit().cover(channels, learned.discarded)
+}
+
+// Learns from all of these samples, whatever `options.skipped` says.
+fn learn(channels: [List<F64>], edit rng: random.Rng, options: Options) -> Separation {
   var whitened = whitening.whiten(channels, options.noise_floor)
   independent_channels = whitened.signals.size
   if options.max_sources is some(limit) { whitened.keep_strongest(limit) }
@@ -283,6 +309,13 @@ fn check_channels(channels: [List<F64>]) fails InputError {
     if samples.find_where(sample => not is_usable(sample)) is some(at) {
       fail :bad_sample(channel, at)
     }
+  }
+}
+
+fn check_stretches(skipped: [Stretch], sample_count: Size) fails InputError {
+  for index, (start, end) in skipped {
+    if end < start { fail :backward_stretch(index) }
+    if start < 0 or end > sample_count { fail :stretch_outside(index) }
   }
 }
 

@@ -196,6 +196,7 @@ test "the defaults are the ones in the README" {
     max_sources: none,
     noise_floor: 1e-6,
     max_iterations: 200,
+    skipped: [],
   }
 }
 
@@ -335,6 +336,9 @@ test "a refusal says what's wrong" {
   expect "{InputError.bad_sample(1, 2)}" == "sample 2 of channel 1 isn't a number within ±1e+300"
   expect "{NoSuchSource { index: 3 }}" == "there's no source 3"
   expect "{InputError.too_few_restarts}" == "required_restarts is more than restarts"
+  expect "{InputError.backward_stretch(1)}" == "skipped stretch 1 ends before it starts"
+  expect "{InputError.stretch_outside(2)}" == "skipped stretch 2 reaches outside the recording"
+  expect "{InputError.all_skipped}" == "every sample is skipped, so there's nothing to learn from"
   expect "{InputError.wrong_channel_count(3)}" == "the fit needs exactly 3 channels"
   expect "{InputError.too_far(4)}"
     == "sample 4 is so far from the learned ones that it could overflow"
