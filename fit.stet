@@ -21,6 +21,7 @@ pub type LearnedSource {
 }
 
 LearnedSource is Equal
+LearnedSource is Bytes
 
 pub fn LearnedSource.strength(self) -> F64 { @tied_length }
 
@@ -63,8 +64,26 @@ pub type Fit {
   pub readonly means: List<F64>,
   recipe: Recipe,
 }
+  // Anyone can forge a checksum, so reading checks all that `apply` relies on. Whatever numbers the
+  // recipe and the directions hold, check_loads refuses the signals that aren't finite.
+  where recipe.steps.size == independent_channels and independent_channels <= means.size,
+    recipe.suits(means.size) and sources.size == recipe.signal_count(),
+    means.all(mean => mean.abs() <= max_load),
+    sources.all(source => source.suits(means.size, sources.size))
 
 Fit is Equal
+Fit is Bytes
+
+fn LearnedSource.suits(self, channel_count: Size, source_count: Size) -> Bool {
+  @weights.size == channel_count
+    and @direction.size == source_count
+    and are_finite(@weights)
+    and lean_to_first(@weights).is_finite()
+    and @tied_length.is_finite()
+    and @score.is_finite()
+    and not @matches.is_empty()
+    and @matches.all(correlation => 0.0 <= correlation <= 1.0)
+}
 
 pub fn Separation.fit(self) -> Fit {
   Fit {
@@ -125,4 +144,31 @@ fn rms_difference(take rebuilt: List<F64>, original: [F64]) -> F64 {
   peak = matrix.peak(differences)
   if peak == 0.0 { return 0.0 }
   peak * (math.sum_of(differences, each => (each / peak).powi(2)) / F64(original.size)).sqrt()
+}
+
+pub type ReadError = wrong_size | damaged | not_a_fit
+
+ReadError is Shown {
+  fn text(self) -> Text {
+    match self {
+      :wrong_size =>
+        "the bytes are cut short, have something added or don't start as a saved fit does"
+      :damaged => "the saved fit is damaged, since its checksum doesn't match"
+      :not_a_fit => "the bytes don't hold a fit that this version can use"
+    }
+  }
+}
+
+// Their size depends on the numbers of channels and restarts, and not on the recording's length.
+pub fn Fit.to_bytes(self) -> List<u8> { envelope.wrap(bytes.encode(self)) }
+
+pub fn Fit.from_bytes(saved: [u8]) -> Fit fails ReadError {
+  contents = envelope.unwrap(saved) catch damage {
+    match damage {
+      :wrong_size => fail ReadError.wrong_size
+      :wrong_checksum => fail ReadError.damaged
+    }
+  }
+
+  bytes.try_decode<Fit>(contents) else fail ReadError.not_a_fit
 }

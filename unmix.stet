@@ -5,9 +5,11 @@ pub module
 
 part fit, proofs/without
 
+import bytes { Bytes }
 import math
 import parallel
 import random
+import ./src/envelope
 import ./src/fast_ica { Output }
 import ./src/matrix { Matrix }
 import ./src/recipe { Recipe }

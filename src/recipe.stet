@@ -29,6 +29,19 @@ pub data Recipe {
   strongest: Matrix? = none,
 }
 
+pub fn Recipe.signal_count(self) -> Size { @strongest?.size else @steps.size }
+
+// Whether it can be followed for this many channels. One that was read from bytes may be anything.
+pub fn Recipe.suits(self, channel_count: Size) -> Bool {
+  for index, step in @steps {
+    if step.channel >= channel_count { return false }
+    if step.first.shares.size != index or step.second.shares.size != index { return false }
+  }
+
+  directions = @strongest else return true
+  directions.size <= @steps.size and directions.all(row => row.size == @steps.size)
+}
+
 // Returns the white signals. Where samples are far beyond the learned ones, they may not be finite.
 pub fn Recipe.follow(self, channels: [List<F64>]) -> Matrix {
   var signals = Matrix()

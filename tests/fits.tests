@@ -70,17 +70,19 @@ test "a machine that has started since shows in what wasn't retained" {
   expect started.sources.size == 2 and started.discarded.any(missing => missing > 0.3)
 }
 
-test "blocks of any size give the same samples, to the last digit" {
+test "blocks of any size give the same samples, to the last digit, also after saving" {
   fit = separated(first_recording()).fit()
+  used = each(fit, unmix.Fit.from_bytes(fit.to_bytes()))
   channels = heard(later_machines())
   var joined: Rows = List.filled(6, List<F64>()), start = 0
   for size in [1, 7, 512, 3480] {
-    block = fit.apply(channels.map(samples => copy samples[start..start + size]))
+    block = used.apply(channels.map(samples => copy samples[start..start + size]))
     for at, samples in signals_of(block) + block.without([0]) { joined[at].extend(samples) }
     start += size
   }
 
   whole = fit.apply(channels)
+  expect used == fit
   expect joined == signals_of(whole) + whole.without([0])
 }
 

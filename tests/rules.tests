@@ -52,7 +52,9 @@ fn check_rules(channels: Rows, settings: Settings) -> Int {
   expect separation.sources.map(source => -source.strength()).is_sorted()
   check_rebuilding(channels, separation, options)
 
-  again = separation.fit().apply(channels)
+  fit = unmix.Fit.from_bytes(separation.fit().to_bytes())
+  again = fit.apply(channels)
+  expect fit == separation.fit()
   expect again.sources == separation.sources and again.without([]) == separation.without([])
   check_rebuilding(channels, again, options)
   separation.independent_channels
