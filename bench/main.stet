@@ -1,4 +1,4 @@
-// Times a separation of made-up recordings, and checks what it finds.
+// Times a separation of made-up recordings and a use of its fit, and checks what it finds.
 //
 // Its arguments are the number of sources, the number of further channels that hold only noise, and
 // the number of samples.
@@ -63,4 +63,10 @@ fn main() {
 
   Console.print("{found} of {source_count} sources were found and reliable, in {elapsed}")
   Console.print("the largest error in the rebuilt channels is {error}")
+
+  fit = separation.fit()
+  fit_start = Clock.monotonic()
+  cleaned = fit.apply(channels).without([])
+  fit_elapsed = Clock.monotonic() - fit_start
+  Console.print("the fit rebuilt them in {fit_elapsed}, and they're the same: {cleaned == rebuilt}")
 }
