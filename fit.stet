@@ -86,6 +86,8 @@ fn LearnedSource.suits(self, channel_count: Size, source_count: Size) -> Bool {
 }
 
 pub fn Separation.fit(self) -> Fit {
+  claim holds_fit(self, result)
+
   Fit {
     sources: @sources.map(source => source.learned()),
     independent_channels: @independent_channels,
@@ -97,6 +99,13 @@ pub fn Separation.fit(self) -> Fit {
 // Separates new samples from the same sensors, in the same order, and learns nothing from them.
 // Only the result's signals, `discarded` and `sample_count` are about these samples.
 pub fn Fit.apply(self, channels: [List<F64>]) -> Separation fails InputError {
+  spec is_valid = is_recording(channels) and channels.size == @means.size
+
+  claim if is_valid { succeeds or fails :too_far(_) } else { fails }
+  claim if succeeds {
+    holds_fit(result, self) and result.sample_count == channels[0].size
+  }
+
   if channels.size != @means.size { fail :wrong_channel_count(@means.size) }
   check_channels(channels)
 
@@ -109,8 +118,14 @@ pub fn Fit.apply(self, channels: [List<F64>]) -> Separation fails InputError {
 }
 
 // Gives each source its signal for these channels, which have been checked.
-fn Fit.cover(self, channels: [List<F64>], take discarded: List<F64>) -> Separation
-    fails InputError {
+fn Fit.cover(self, channels: [List<F64>], discarded: [F64]) -> Separation fails InputError {
+  claim succeeds or fails :too_far(_)
+  claim if succeeds {
+    holds_fit(result, self) and result.sample_count == channels[0].size
+  }
+
+  claim if succeeds { identical(result.discarded, discarded) }
+
   white = @recipe.follow(channels)
   sources = @sources.map(source => source.with_signal(matrix.blend(source.direction, white)))
   sample_count = channels[0].size
@@ -171,4 +186,26 @@ pub fn Fit.from_bytes(saved: [u8]) -> Fit fails ReadError {
   }
 
   bytes.try_decode<Fit>(contents) else fail ReadError.not_a_fit
+}
+
+// The claims above are written in terms of these definitions.
+
+// All that the fit has learned is in the separation, unchanged and in the same order.
+spec fn holds_fit(separation: Separation, fit: Fit) -> Bool {
+  identical(separation.means, fit.means)
+    and identical(separation.recipe, fit.recipe)
+    and separation.independent_channels == fit.independent_channels
+    and separation.sources.size == fit.sources.size
+    and every at, source in separation.sources { is_same_source(source, fit.sources[at]) }
+}
+
+spec fn is_same_source(source: Source, learned: LearnedSource) -> Bool {
+  identical(source.weights, learned.weights)
+    and identical(source.matches, learned.matches)
+    and source.recurrences == learned.recurrences
+    and source.is_noise_like == learned.is_noise_like
+    and source.is_reliable == learned.is_reliable
+    and identical(source.strength(), learned.strength())
+    and identical(source.non_gaussianity(), learned.non_gaussianity())
+    and identical(source.direction, learned.direction)
 }

@@ -3,7 +3,7 @@
 
 pub module
 
-part fit, proofs/without
+part fit, proofs/skipping, proofs/without
 
 import bytes { Bytes }
 import math
@@ -220,8 +220,12 @@ pub fn separate(
   edit rng: random.Rng,
   options: Options = Options {},
 ) -> Separation fails InputError {
-  claim succeeds
-    == (is_recording(channels) and (options.required_restarts else 1) <= options.restarts)
+  spec is_valid = is_recording(channels)
+    and (options.required_restarts else 1) <= options.restarts
+    and can_skip(options.skipped, channels[0].size)
+  spec skips_nothing = every (start, end) in options.skipped { start == end }
+
+  claim if is_valid { succeeds or (fails :too_far(_) and not skips_nothing) } else { fails }
   claim if succeeds {
     result.independent_channels <= channels.size
       and result.sources.size
@@ -261,24 +265,53 @@ pub fn separate(
     result.means.size == channels.size and result.sample_count == channels[0].size
   }
 
+  claim if succeeds and skips_nothing {
+    every source in result.sources { has_true_score(source) }
+  }
+
+  // What's learned comes from the samples that aren't skipped, and from no others.
+  claim if succeeds {
+    kept = stretches.cut(channels, options.skipped)
+    alone = learned_from(kept, old rng, Options { ..options, skipped: [] })
+    identical(result.fit(), alone.fit()) and identical(result.discarded, alone.discarded)
+  }
+
   check_channels(channels)
   if options.required_restarts is some(required) and required > options.restarts {
     fail :too_few_restarts
   }
 
   check_stretches(options.skipped, channels[0].size)
+  unskipped = Options { ..options, skipped: [] }
   if options.skipped.all(((start, end)) => start == end) {
-    return learn(channels, edit rng, options)
+    prove identical(stretches.cut(channels, options.skipped), channels)
+    return learn(channels, edit rng, unskipped)
   }
 
-  kept = stretches.kept_positions(channels[0].size, options.skipped)
-  if kept.is_empty() { fail :all_skipped }
-  learned = learn(stretches.samples_at(channels, kept), edit rng, options)
-  learned.fit().cover(channels, learned.discarded)
+  rest = stretches.cut(channels, options.skipped)
+  if rest[0].is_empty() { fail :all_skipped }
+  learned = learn(rest, edit rng, unskipped)
+  prove identical(learned, learned_from(rest, old rng, unskipped))
+  separation = learned.fit().cover(channels, learned.discarded)
+  proof same_count_of_noise(learned.sources, separation.sources)
+  prove identical(separation.fit(), learned.fit())
+  separation
 }
 
-// Learns from all of these samples, whatever `options.skipped` says.
+// Learns from all of these samples, which have been checked.
 fn learn(channels: [List<F64>], edit rng: random.Rng, options: Options) -> Separation {
+  claim result.means.size == channels.size and result.sample_count == channels[0].size
+  claim result.independent_channels <= channels.size
+  claim result.sources.size
+    == min(result.independent_channels, options.max_sources else channels.size)
+  claim every source in result.sources { is_rated_fairly(source, result.sources, options) }
+  claim every source in result.sources { is_flagged_fairly(source, result.sources.size) }
+  claim every source in result.sources { follows_sign_convention(source.weights) }
+  claim every source in result.sources { has_true_strength(source) and has_true_score(source) }
+  claim every at in 1..result.sources.size {
+    may_precede(result.sources[at - 1], result.sources[at])
+  }
+
   var whitened = whitening.whiten(channels, options.noise_floor)
   independent_channels = whitened.signals.size
   if options.max_sources is some(limit) { whitened.keep_strongest(limit) }
@@ -305,6 +338,8 @@ fn learn(channels: [List<F64>], edit rng: random.Rng, options: Options) -> Separ
 }
 
 fn check_channels(channels: [List<F64>]) fails InputError {
+  claim succeeds == is_recording(channels)
+
   if channels.all(samples => samples.is_empty()) { fail :no_samples }
   for channel, samples in channels {
     if samples.size != channels[0].size { fail :uneven_channel(channel) }
@@ -315,6 +350,8 @@ fn check_channels(channels: [List<F64>]) fails InputError {
 }
 
 fn check_stretches(skipped: [Stretch], sample_count: Size) fails InputError {
+  claim succeeds == every (start, end) in skipped { 0 <= start <= end <= sample_count }
+
   for index, (start, end) in skipped {
     if end < start { fail :backward_stretch(index) }
     if start < 0 or end > sample_count { fail :stretch_outside(index) }
@@ -343,7 +380,7 @@ fn rated_sources(whitened: Whitened, starts: [Matrix], options: Options) -> List
   }
 
   claim every source in result { follows_sign_convention(source.weights) }
-  claim every source in result { has_true_strength(source) }
+  claim every source in result { has_true_strength(source) and has_true_score(source) }
   claim every source in result { is_flagged_fairly(source, result.size) }
   claim if starts.size == options.restarts {
     every source in result { is_rated_by_recurrence(source, options) }
@@ -367,7 +404,7 @@ fn rated_source(
   options: Options,
 ) -> Source {
   claim follows_sign_convention(result.weights)
-  claim has_true_strength(result)
+  claim has_true_strength(result) and has_true_score(result)
   claim is_flagged_fairly(result, all_lengths.size)
   claim result.matches.size == restarts.size and every at, outputs in restarts {
     result.matches[at] == stability.best_match(direction, outputs)
@@ -441,6 +478,16 @@ spec fn is_recording(channels: [List<F64>]) -> Bool {
   }
 }
 
+fn learned_from(channels: [List<F64>], rng: random.Rng, options: Options) -> Separation {
+  var own = copy rng
+  learn(channels, edit own, options)
+}
+
+spec fn can_skip(skipped: [Stretch], sample_count: Int) -> Bool {
+  (every (start, end) in skipped { 0 <= start <= end <= sample_count })
+    and any at in 0..sample_count { not stretches.is_skipped(skipped, at) }
+}
+
 spec fn is_rated_fairly(source: Source, all: [Source], options: Options) -> Bool {
   is_distinct = not source.is_noise_like or all.count(each => each.is_noise_like) == 1
   is_counted_fairly(source, options)
@@ -464,12 +511,27 @@ spec fn recurs_enough(source: Source, options: Options) -> Bool {
 }
 
 spec fn is_flagged_fairly(source: Source, source_count: Size) -> Bool {
-  source.is_noise_like == (source.non_gaussianity() <= 2.0 + 2.0 * F64(source_count).sqrt())
+  source.is_noise_like == is_within_cutoff(source.non_gaussianity(), source_count)
+}
+
+// It and is_strength_of are opaque so that the proofs that only move sources skip the arithmetic.
+spec fn is_within_cutoff(score: F64, source_count: Size) -> Bool {
+  opaque
+  score <= 2.0 + 2.0 * F64(source_count).sqrt()
 }
 
 spec fn has_true_strength(source: Source) -> Bool {
-  (strength, length) = (source.strength(), matrix.length(source.weights))
+  is_strength_of(source.strength(), source.weights)
+}
+
+spec fn is_strength_of(strength: F64, weights: [F64]) -> Bool {
+  opaque
+  length = matrix.length(weights)
   identical(strength, length) or 0.999999 * strength <= length < strength
+}
+
+spec fn has_true_score(source: Source) -> Bool {
+  identical(source.non_gaussianity(), fast_ica.non_gaussianity(source.signal))
 }
 
 spec fn may_precede(earlier: Source, later: Source) -> Bool {

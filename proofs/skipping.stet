@@ -1,0 +1,50 @@
+part of unmix
+
+// A claim can't call `separate`, which edits its random numbers.
+fn separated_by(channels: [List<F64>], rng: random.Rng, options: Options) -> Separation
+    fails InputError {
+  var own = copy rng
+  separate(channels, edit own, options)
+}
+
+// Two recordings that differ only in their skipped stretches teach exactly the same.
+pub proof fn skipped_samples_teach_nothing(
+  a: [List<F64>],
+  b: [List<F64>],
+  rng: random.Rng,
+  options: Options,
+) {
+  require differ_only_in(a, b, options.skipped)
+
+  claim if separated_by(a, rng, options) returns first
+      and separated_by(b, rng, options) returns second {
+    identical(first.fit(), second.fit()) and identical(first.discarded, second.discarded)
+  }
+
+  prove if is_recording(a) and can_skip(options.skipped, a[0].size) {
+    identical(stretches.cut(a, options.skipped), stretches.cut(b, options.skipped))
+  }
+}
+
+// Skipping stretches teaches exactly what cutting them out does.
+pub proof fn skipping_is_like_cutting(channels: [List<F64>], rng: random.Rng, options: Options) {
+  claim if separated_by(channels, rng, options) returns skipping {
+    rest = stretches.cut(channels, options.skipped)
+    if separated_by(rest, rng, Options { ..options, skipped: [] }) returns cutting {
+      identical(skipping.fit(), cutting.fit()) and identical(skipping.discarded, cutting.discarded)
+    }
+  }
+}
+
+spec fn differ_only_in(a: [List<F64>], b: [List<F64>], skipped: [Stretch]) -> Bool {
+  a.size == b.size and every channel, samples in a {
+    samples.size == b[channel].size and every at, sample in samples {
+      stretches.is_skipped(skipped, at) or identical(sample, b[channel][at])
+    }
+  }
+}
+
+proof fn same_count_of_noise(a: [Source], b: [Source]) {
+  require a.size == b.size and every at in 0..a.size { a[at].is_noise_like == b[at].is_noise_like }
+  claim a.count(each => each.is_noise_like) == b.count(each => each.is_noise_like)
+}
