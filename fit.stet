@@ -106,6 +106,8 @@ pub fn Fit.apply(self, channels: [List<F64>]) -> Separation fails InputError {
     holds_fit(result, self) and result.sample_count == channels[0].size
   }
 
+  claim if succeeds { has_signals_of(result, self, channels) }
+
   if channels.size != @means.size { fail :wrong_channel_count(@means.size) }
   check_channels(channels)
 
@@ -125,6 +127,7 @@ fn Fit.cover(self, channels: [List<F64>], discarded: [F64]) -> Separation fails 
   }
 
   claim if succeeds { identical(result.discarded, discarded) }
+  claim if succeeds { has_signals_of(result, self, channels) }
 
   white = @recipe.follow(channels)
   sources = @sources.map(source => source.with_signal(matrix.blend(source.direction, white)))
@@ -208,4 +211,14 @@ spec fn is_same_source(source: Source, learned: LearnedSource) -> Bool {
     and identical(source.strength(), learned.strength())
     and identical(source.non_gaussianity(), learned.non_gaussianity())
     and identical(source.direction, learned.direction)
+}
+
+// Each sample of each signal depends only on the fit, and on the channels at that moment.
+spec fn has_signals_of(separation: Separation, fit: Fit, channels: [List<F64>]) -> Bool {
+  separation.sources.size == fit.sources.size and every index, source in separation.sources {
+    every at, sample in source.signal {
+      white = recipe.white_moment(fit.recipe, matrix.column_of(channels, at))
+      identical(sample, matrix.weighted_sum(0.0, fit.sources[index].direction, white))
+    }
+  }
 }

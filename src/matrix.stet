@@ -88,11 +88,33 @@ pub simd fn add_scaled(edit total: [F64], factor: F64, values: [F64]) {
 // Returns the sum of the rows, each multiplied by its factor.
 pub fn blend(factors: [F64], rows: [List<F64>]) -> List<F64> {
   require factors.size == rows.size
+  claim rows.all(row => row.size == result.size)
+  claim every at, value in result {
+    identical(value, weighted_sum(0.0, factors, column_of(rows, at)))
+  }
 
   first = rows.first() else return []
   var total = List.filled(first.size, 0.0)
-  for at, row in rows { add_scaled(edit total, factors[at], row) }
+  for index, row in rows {
+    invariant every at, value in total {
+      identical(value, weighted_sum(0.0, factors, column_of(rows, at)[..index]))
+    }
+
+    add_scaled(edit total, factors[index], row)
+  }
+
   total
+}
+
+pub spec fn column_of(rows: [List<F64>], at: Int) -> [F64] {
+  rows.map(row => row.get(at) else F64.nan())
+}
+
+// Adds each value times its factor to the start, in order.
+pub spec fn weighted_sum(start: F64, factors: [F64], values: [F64]) -> F64 {
+  last = values.last() else return start
+  index = values.size - 1
+  weighted_sum(start, factors, values[..index]) + (factors.get(index) else F64.nan()) * last
 }
 
 pub fn product(left: [List<F64>], right: [List<F64>]) -> Matrix {

@@ -4,7 +4,7 @@
 // last digit. One matrix and the means would be shorter, but would lose a faint source to rounding
 // where the channels have large offsets or are almost copies.
 
-import ./matrix { Matrix }
+import ./matrix { Matrix, column_of, weighted_sum }
 
 pub type Exponent = Int where -1074 <= it <= 1024
 
@@ -44,12 +44,31 @@ pub fn Recipe.suits(self, channel_count: Size) -> Bool {
 
 // Returns the white signals. Where samples are far beyond the learned ones, they may not be finite.
 pub fn Recipe.follow(self, channels: [List<F64>]) -> Matrix {
+  require not channels.is_empty(), channels.all(samples => samples.size == channels[0].size)
+  require @suits(channels.size)
+  claim result.all(signal => signal.size == channels[0].size)
+  claim every at in 0..channels[0].size {
+    identical(column_of(result, at), white_moment(self, column_of(channels, at)))
+  }
+
   var signals = Matrix()
-  for step in @steps { signals.push(step.signal(channels[step.channel], signals)) }
+  for index, step in @steps {
+    invariant signals.size == index and signals.all(signal => signal.size == channels[0].size)
+    invariant every at in 0..channels[0].size {
+      identical(column_of(signals, at), after_steps(@steps[..index], column_of(channels, at)))
+    }
+
+    signals.push(step.signal(channels[step.channel], signals))
+  }
+
   if @strongest is some(directions) { matrix.product(directions, signals) } else { signals }
 }
 
 fn Step.signal(self, channel: [F64], earlier: [List<F64>]) -> List<F64> {
+  claim result.size == channel.size and every at, sample in result {
+    identical(sample, after_step(self, channel[at], column_of(earlier, at)))
+  }
+
   var samples = channel.map(sample => sample.ldexp(-@exponent) - @rough_mean)
   @first.take_from(edit samples, earlier)
   @second.take_from(edit samples, earlier)
@@ -58,6 +77,41 @@ fn Step.signal(self, channel: [F64], earlier: [List<F64>]) -> List<F64> {
 }
 
 fn Removal.take_from(self, edit samples: [F64], earlier: [List<F64>]) {
+  claim every at, sample in samples {
+    identical(sample, after_removal(self, (old samples)[at], column_of(earlier, at)))
+  }
+
   for edit sample in samples { sample -= @mean }
-  for index, signal in earlier { matrix.add_scaled(edit samples, -@shares[index], signal) }
+  for index, signal in earlier {
+    invariant every at, sample in samples {
+      identical(sample, after_removal(self, (old samples)[at], column_of(earlier, at)[..index]))
+    }
+
+    matrix.add_scaled(edit samples, -@shares[index], signal)
+  }
+}
+
+// These do the same for one moment, given a sample of each channel. They see no other moment.
+
+pub spec fn white_moment(recipe: Recipe, moment: [F64]) -> [F64] {
+  opaque
+  signals = after_steps(recipe.steps, moment)
+  directions = recipe.strongest else return signals
+  directions.map(direction => weighted_sum(0.0, direction, signals))
+}
+
+spec fn after_steps(steps: [Step], moment: [F64]) -> [F64] {
+  last = steps.last() else return []
+  earlier = after_steps(steps[..steps.size - 1], moment)
+  earlier + [after_step(last, moment.get(last.channel) else F64.nan(), earlier)]
+}
+
+spec fn after_step(step: Step, sample: F64, earlier: [F64]) -> F64 {
+  opaque
+  residual = after_removal(step.first, sample.ldexp(-step.exponent) - step.rough_mean, earlier)
+  after_removal(step.second, residual, earlier) / step.deviation
+}
+
+spec fn after_removal(removal: Removal, sample: F64, earlier: [F64]) -> F64 {
+  weighted_sum(sample - removal.mean, removal.shares.map(share => -share), earlier)
 }
