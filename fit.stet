@@ -181,6 +181,9 @@ ReadError is Shown {
 pub fn Fit.to_bytes(self) -> List<u8> { envelope.wrap(bytes.encode(self)) }
 
 pub fn Fit.from_bytes(saved: [u8]) -> Fit fails ReadError {
+  claim never panics
+  claim terminates
+
   contents = envelope.unwrap(saved) catch damage {
     match damage {
       :wrong_size => fail ReadError.wrong_size

@@ -3,7 +3,7 @@
 
 pub module
 
-part fit, proofs/blocks, proofs/skipping, proofs/without
+part fit, proofs/blocks, proofs/saving, proofs/skipping, proofs/without
 
 import bytes { Bytes }
 import math
