@@ -64,12 +64,5 @@ proof fn change_shows(bytes: [u8], at: Int, byte: u8) {
   require is_intact(bytes), 0 <= at < bytes.size
   claim if byte != bytes[at] { not is_intact(bytes.with_item_at(at, byte)) }
 
-  changed = bytes.with_item_at(at, byte)
-  if at >= 12 {
-    prove changed[12..] == bytes[12..].with_item_at(at - 12, byte)
-    prove changed[8..12] == bytes[8..12]
-    crc.crc32_shows_change(0, bytes[12..], at - 12, byte)
-  } else {
-    prove changed[12..] == bytes[12..]
-  }
+  if at >= 12 { crc.crc32_shows_change(0, bytes[12..], at - 12, byte) }
 }

@@ -53,7 +53,6 @@ pub fn Recipe.follow(self, channels: [List<F64>]) -> Matrix {
 
   var signals = Matrix()
   for index, step in @steps {
-    invariant signals.size == index and signals.all(signal => signal.size == channels[0].size)
     invariant every at in 0..channels[0].size {
       identical(column_of(signals, at), after_steps(@steps[..index], column_of(channels, at)))
     }

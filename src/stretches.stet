@@ -45,6 +45,8 @@ fn kept_positions(sample_count: Size, stretches: [Stretch]) -> List<Size> {
     invariant kept == range_list(0, at).filter(each => not is_skipped(stretches, each))
 
     skipped_until = max(skipped_until, end)
+
+    // A stretch that covers this position has started by now, and ends after it.
     prove is_skipped(stretches, at) == (at < skipped_until)
     if at >= skipped_until { kept.push(at) }
   }
