@@ -2,10 +2,10 @@
 
 part of unmix
 
-// The most that one moment's signals may add up to, each times its source's gain. Adding a mean to
-// that, or taking it from a sample, can't overflow. The samples that were learned from stay under
-// it, since theirs add up to at most max_magnitude times the square root of how many there are in
-// all.
+// A moment's load is the sum of its signals' sizes, each times its source's largest weight if
+// that's over 1. Within this limit, no signal, rebuilt sample or difference from a sample can
+// overflow. A learned moment's load is at most max_magnitude times the square root of all the
+// samples' count.
 pub const max_load = 1e307
 
 // A Source without its signal. The fields and methods mean what they do there.

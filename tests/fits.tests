@@ -108,6 +108,20 @@ test "a sample whose signal could overflow is refused" {
   expect fit.apply([[0.0, each(1.01e7, -1.01e7)]]) fails :too_far(1)
 }
 
+const tiny_switches: Rows = [[2e-300, -2e-300, 2e-300, -2e-300], [1e-300, 1e-300, -1e-300, -1e-300]]
+
+test "the limit is on the sum of a moment's signals, whatever their signs" {
+  fit = separated(tiny_switches).fit()
+  expect fit.apply([[0.98e7], [-0.49e7]]) succeeds
+  expect fit.apply([[1.02e7], [-0.51e7]]) fails :too_far(0)
+}
+
+test "a component that max_sources drops is refused only if it overflows" {
+  fit = separated(tiny_switches, unmix.Options { max_sources: 1 }).fit()
+  expect fit.apply([[0.0], [1e8]]).discarded == [0.0, 1e8]
+  expect fit.apply([[0.0], [1e9]]) fails :too_far(0)
+}
+
 // The channels were almost copies, so a difference between them is a huge amount of both sources.
 test "a sample whose signals are finite is refused if a rebuilt channel could overflow" {
   (a, b) = ([1.0, -1.0, 1.0, -1.0], [1.0, 1.0, -1.0, -1.0])
