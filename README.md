@@ -1,62 +1,88 @@
 # unmix
-A Stet package that recovers independent signals from several mixtures of them, by FastICA. If some sensors each hear a different blend of a motor, a pump and electrical hum, it gives you those three, says how much of each is in each sensor, and rebuilds the channels without the ones that you don't want. It runs from several random starts, and rates each source by how often it recurs and how unlike noise it is.
+A Stet package that recovers independent signals from several mixtures of them, by FastICA. If some sensors each hear a different blend of a motor, a pump and electrical hum, it gives you those three, says how much of each is in each sensor, and rebuilds the channels without the ones that you don't want. It runs from several random starts, and rates each source by how often it recurs and how unlike noise it is. You can learn your sensors once, from the good stretches of a recording, and keep that to clean any other.
 
 Add it to your program with `stet add PATH_TO_THIS_FOLDER local/unmix`.
 
 ```stet
+import io
 import random
 import local/unmix
 
-fn main() {
-  motor = List.filled_by(2000, at => F64(at % 37) / 18.0 - 1.0)
-  hum = List.filled_by(2000, at => (0.31 * F64(at)).sin())
-  channels = [
-    List.filled_by(2000, at => 3.0 * motor[at] + 0.5 * hum[at]),
-    List.filled_by(2000, at => -2.0 * motor[at] + 0.8 * hum[at]),
-  ]
+// Two sensors hear a motor and some hum, from one time up to another.
+fn record(start: Int, end: Int, hum_level: F64) -> List<List<F64>> {
+  times = List.filled_by(end - start, at => start + at)
+  [(3.0, 0.5), (-2.0, 0.8)].map(((of_motor, of_hum)) => {
+    times.map(time => {
+      of_motor * (F64(time % 37) / 18.0 - 1.0) + of_hum * hum_level * (0.31 * F64(time)).sin()
+    })
+  })
+}
+
+// Learn once, without the stretch where somebody knocked a sensor, and keep the fit.
+fn learn() {
+  var channels = record(0, 2000, hum_level: 1.0)
+  channels[1][500] += 300.0
 
   var rng = random.new(1)
-  separation = unmix.separate(channels, edit rng)
-  for index, source in separation.sources {
+  fit = unmix.separate(channels, edit rng, unmix.Options { skipped: [(490, 510)] }).fit()
+  for index, source in fit.sources {
     weights = source.weights.map(weight => weight.to_fixed(2)).join(", ")
     Console.print("source {index}: weights {weights}, reliable: {source.is_reliable}")
   }
 
-  // The hum is the weaker source, so it comes second.
-  if separation.sources[1].is_reliable {
-    cleaned = separation.without([1])
+  io.save("sensors.fit", fit.to_bytes())
+}
+
+// On another day the hum is louder than the motor, but it's still source 1.
+fn clean() {
+  fit = unmix.Fit.from_bytes(io.read("sensors.fit"))
+  channels = record(2000, 3000, hum_level: 5.0)
+  later = fit.apply(channels)
+  Console.print("the hum's signal peaks at {(later.sources[1].signal.max() else 0.0).to_fixed(1)}")
+  Console.print("not retained: {later.discarded.map(rest => rest.to_fixed(2)).join(", ")}")
+
+  if fit.sources[1].is_reliable {
+    cleaned = later.without([1])
     Console.print("sample 5 was {channels[0][5].to_fixed(1)}, and is {cleaned[0][5].to_fixed(1)}")
   }
 }
+
+fn main() {
+  learn()
+  clean()
+}
 ```
 ```text
-source 0: weights 1.78, -1.19, reliable: true
+source 0: weights 1.79, -1.19, reliable: true
 source 1: weights 0.35, 0.57, reliable: true
-sample 5 was -1.7, and is -2.2
+the hum's signal peaks at 7.1
+not retained: 0.00, 0.00
+sample 5 was -3.0, and is -1.8
 ```
 
-demo/main.stet is a longer example that draws its signals. Build it with `stet build demo/main.stet -o tmp/demo`, and run `tmp/demo`.
+To clean only the recording that you separated, call `without` on what `separate` returns. demo/main.stet is a longer example that draws its signals. Build it with `stet build demo/main.stet -o tmp/demo`, and run `tmp/demo`.
 
 ## What you get
-`separate(channels, edit rng, options)` takes a list of samples for each sensor. The same channels and seed give the same answer. It fails with an `InputError` if there are no samples, the channels differ in length, a sample isn't a number within ±1e300, or `required_restarts` is set higher than `restarts`.
+`separate(channels, edit rng, options)` takes a list of samples for each sensor. The same channels and seed give the same answer. It fails with an `InputError` if there are no samples, the channels differ in length, a sample isn't a number within ±1e300, or `required_restarts` is set higher than `restarts`. It also fails if a skipped stretch ends before it starts or reaches outside the recording, if every sample is skipped, or if a skipped sample is too far (see below).
 
 | A `Separation` has | Which is |
 |-|-|
 | `sources` | One for each independent channel, up to `max_sources`, strongest first. |
 | `without(indexes)` | The channels, rebuilt without those sources. `without([])` is the retained data. It fails with `NoSuchSource` for a bad index. |
 | `independent_channels` | How many channels aren't flat, copies or blends of the others. |
-| `means`, `discarded` | For each channel, its mean, and the root mean square of the part that wasn't retained. That part is missing from every rebuilt channel. |
+| `means`, `discarded` | For each channel, its mean, and the root mean square of the part that wasn't retained. That part is missing from every rebuilt channel. Skipped samples count in neither. |
+| `fit()` | What was learned, without any samples. |
 
 | A `Source` has | Which is |
 |-|-|
-| `signal` | Its samples, with mean 0 and variance 1. |
+| `signal` | Its samples, for the whole recording. Those that were learned from have mean 0 and variance 1. |
 | `weights` | How much of it is in each channel, in that channel's units. The largest is positive. |
 | `strength()` | The length of the weights. Lengths within a millionth tie, and give the greater one. |
 | `matches` | For each restart, its correlation with the closest output that settled. |
 | `recurrences`, `stability()` | How many of the matches reach `min_correlation`, and the mean of them all. |
 | `is_noise_like` | Whether its `non_gaussianity()` is at or under the cutoff, which is 2 plus twice the square root of the number of sources. |
 | `is_reliable` | Whether the recurrences reach `required_restarts`, and either it isn't noise-like or it's the only source that is. |
-| `non_gaussianity()` | How many standard errors it is from bell-shaped noise, by being flat or peaked and, at a third of the weight each, by being lopsided or resting at its mean. |
+| `non_gaussianity()` | How many standard errors the samples that were learned from are from bell-shaped noise, by being flat or peaked and, at a third of the weight each, by being lopsided or resting at its mean. |
 
 Pass options as in `unmix.Options { restarts: 20, max_sources: 3 }`. Their types hold their ranges, so check a number from outside first, as with `unmix.Positive.of(n)`.
 
@@ -68,6 +94,20 @@ Pass options as in `unmix.Options { restarts: 20, max_sources: 3 }`. Their types
 | `max_sources` | No limit | How many of the strongest principal components are retained. It compares the channels in their own units. |
 | `noise_floor` | 1e-6 | The fraction of a channel's standard deviation that the channels already counted must leave unexplained, for it to be independent. It's from 1e-9 to under 1. |
 | `max_iterations` | 200 | The most iterations in a restart, and again if it has to escape from blends of sources. |
+| `skipped` | None | Stretches to keep out of the learning, each as its first sample and the one after its last, counted from 0. They may overlap, be empty and come in any order. All that's learned is as if you had cut them out, and within them, the signals are what the fit gives. |
+
+## Using and keeping a fit
+| A `Fit` has | Which is |
+|-|-|
+| `independent_channels`, `means` | The separation's. |
+| `sources` | A `LearnedSource` for each of the separation's, in order. It has all that a `Source` has but the signal. |
+| `apply(channels)` | A `Separation` of new samples from the same sensors, from one moment up. Its signals, `without` and `discarded` are for those samples, and the rest is as it was learned. It fails with an `InputError` for bad channels as `separate` does, for the wrong number of them, and for a sample that's too far. |
+| `to_bytes()` | Bytes to store. Their size doesn't grow with the recording, and is under 9,000 for 16 channels with the default options. |
+| `Fit.from_bytes(saved)` | The fit again. It fails with a `ReadError`, which is `wrong_size`, `damaged`, or `not_a_fit` if intact bytes hold something else. |
+
+- **The tolerance.** Given the recording that it came from, a fit gives that separation's signals and rebuilt channels exactly. The tolerance is 0.
+- **Too far.** Take the size of each signal at one moment, multiply it by its source's largest weight if that's over 1, and add them up. If that's over 1e307 (`max_load`), the samples are refused with `too_far`, which names the moment. So are they if a component that `max_sources` dropped would overflow, at about 1e308 times its learned size.
+- **Noticing a change.** `discarded` grows when the sensors hear something that the learned sources can't make. That takes more channels than sources. With a source for each channel, everything is retained, and a change shows only in the signals.
 
 ## Getting good results
 - The sources have to reach all sensors at the same time, with no echoes, and there can't be more of them than sensors.
@@ -77,10 +117,10 @@ Pass options as in `unmix.Options { restarts: 20, max_sources: 3 }`. Their types
 - The score takes the samples to be independent, so noise that varies slowly may not be noise-like, and may be called reliable. So may noise with only a few samples for each channel.
 - Sources that run in step, such as a tone and its harmonics, aren't independent. Two tones are told apart, but with more, or with other shapes, they may be rated unreliable or come back as reliable blends.
 
-The restarts share the cores. On four cores with the default options, 16 channels of 100,000 samples take about 1.5 seconds, 16 of a million about 20, and 64 of 100,000 about 60. bench/main.stet measures that.
+The restarts share the cores. On four cores with the default options, learning from 16 channels of 100,000 samples takes about 1 second, 16 of a million about 10, and 64 of 100,000 about 30. On one core, a fit cleans those in about 0.03, 0.4 and 0.4 seconds. bench/main.stet measures that.
 
 ## What's proved
-These hold for every call that returns. That a call doesn't panic is only tested.
+These hold for every call that returns. That a call doesn't panic is only tested, except for `Fit.from_bytes`.
 - There are exactly `independent_channels` sources, or `max_sources` if that's fewer, and never more than there are channels. Counting the independent channels is only tested.
 - No source has a greater `strength()` than the one before it, and equally strong ones are ordered by their sum of `weights[i] / (i + π)`. A strength is at most a millionth above the length of the weights, and never below it. Working out that length and that sum, and that close lengths do tie, is only tested.
 - A source's largest weight is zero or more. Of weights within a millionth of the largest, it's the first that counts. That it's above zero, and that the signal is turned over with the weights, is only tested.
@@ -88,13 +128,20 @@ These hold for every call that returns. That a call doesn't panic is only tested
 - A source has a match for each restart. It's reliable exactly when the required number of them reach `min_correlation`, and either it isn't noise-like or it's the only source that is. So of two noise-like sources, neither is ever reliable. The step that withdraws that rating changes nothing else.
 - In the step that runs the restarts, each start gives its own match, which is from 0 to 1, and is with the closest output that settled. The proof starts from the list of starts. Drawing those, judging what has settled, working out a correlation and choosing the most typical restart are only tested.
 - `without` returns as many channels and samples as went in. Each sample is the sum of weight times signal over exactly the sources that weren't named, plus the channel's mean. So nothing of a named source is used, and the order and repeats of the indexes don't matter. That this sum is close to your data is only tested.
-- `separate` and `without` fail for the reasons above and no others. Which `InputError` you get is only tested.
+- Skipping stretches gives exactly the fit and the `discarded` that cutting them out does, from the same random numbers. So two recordings that differ only within those stretches teach the same, if neither is refused.
+- A fit has its separation's count, means, weights, strengths, matches, scores and ratings, in the same order, and `apply` passes them on unchanged.
+- A fit gives a moment the same signals and cleaned samples, to the last bit, wherever it is and whatever other samples come with it. That those are the right signals is only tested.
+- A saved fit reads back exactly. Its bytes are refused if they're cut short, have anything added at the end, or have any one byte changed. Reading never panics or loops forever, whatever the bytes.
+- `separate`, `apply` and `without` refuse all the bad input that's listed above, and fail for no other reason than `too_far`, which `separate` only gives if it skips a sample. Which samples are too far, and which other `InputError` you get, is only tested.
 
 ## What's checked on every call
-`separate` panics before it would return a NaN or an infinity, or signals and weights of the wrong length. No input is known to cause that. The proofs of order, sign and rebuilding rely on these checks. Other indexes and lengths are checked where they aren't proved.
+`separate` and `apply` panic before they would return a NaN or an infinity, or signals and weights of the wrong length. No input is known to cause that. The proofs of order, sign and rebuilding rely on these checks. A fit's shape is checked whenever one is made, and bytes that fail that check are refused. Other indexes and lengths are checked where they aren't proved.
 
 ## What's only tested
 - Keeping all sources rebuilds each channel, apart from what's reported as discarded, to within 1e-12 of its peak (as a root mean square). A peak under 2e-308 counts as that, since smaller numbers have fewer digits. Leaving one out removes that source and nothing else.
+- A fit gives its own recording the same signals and rebuilt channels again, for samples of any size. Given new samples that are made from its weights, it finds the signals that made them, and leaving one out removes that and nothing else. A flat channel has no effect, and is rebuilt as its mean.
+- For new samples, `discarded` is what's missing from the rebuilt channels. With a source for each channel, that's within 1e-12 of the channel's learned peak, times the largest signal if that's over 1.
+- New samples of any size, and fits with forged bytes, give finite answers or a refusal. A moment is too far whether it comes alone or with others. A byte that's inserted anywhere in a saved fit is noticed.
 - Known sources and their weights are recovered, in the same order and with the same signs from any seed tried, even when they're exactly as strong as each other. NOTES.md says when a seed can still matter.
 - On/off machines are recovered whether they run 5% of the time or 95%, and so is a pure tone at 1/2, 3/2, 2 or 3 times the hum's frequency.
 - Motors that vibrate as a sine, a square wave or a sawtooth are recovered and reliable, whether they run 10% of the time or 90%.
