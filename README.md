@@ -138,7 +138,7 @@ These hold for every call that returns. That a call doesn't panic is only tested
 `separate` and `apply` panic before they would return a NaN or an infinity, or signals and weights of the wrong length. No input is known to cause that. The proofs of order, sign and rebuilding rely on these checks. A fit's shape is checked whenever one is made, and bytes that fail that check are refused. Other indexes and lengths are checked where they aren't proved.
 
 ## What's only tested
-- Keeping all sources rebuilds each channel, apart from what's reported as discarded, to within 1e-12 of its peak (as a root mean square). A peak under 2e-308 counts as that, since smaller numbers have fewer digits. Leaving one out removes that source and nothing else.
+- Keeping all sources rebuilds each channel, apart from what's reported as discarded, to within 1e-12 of its peak (as a root mean square over the samples that were learned from). A peak under 2e-308 counts as that, since smaller numbers have fewer digits. Leaving one out removes that source and nothing else.
 - A fit gives its own recording the same signals and rebuilt channels again, for samples of any size. Given new samples that are made from its weights, it finds the signals that made them, and leaving one out removes that and nothing else. A flat channel has no effect, and is rebuilt as its mean.
 - For new samples, `discarded` is what's missing from the rebuilt channels. With a source for each channel, that's within 1e-12 of the channel's learned peak, times the largest signal if that's over 1.
 - New samples of any size, and fits with forged bytes, give finite answers or a refusal. A moment is too far whether it comes alone or with others. A byte that's inserted anywhere in a saved fit is noticed.
