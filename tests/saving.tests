@@ -1,6 +1,7 @@
 // Checks from outside the package that a fit can be kept as bytes, and that bad bytes do no harm.
 
 import codec
+import crc
 import unmix { Fit, Options, ReadError }
 import ../src/envelope
 import ./workshop { first_recording, heard, machines, separated, signals_of }
@@ -51,9 +52,17 @@ test "bytes that are cut short, or have any byte added or changed, are refused" 
 }
 
 test "other bytes aren't a fit, even with a right checksum" (other: List<u8>) {
-  expect Fit.from_bytes(other) fails :wrong_size
   expect Fit.from_bytes(envelope.wrap(other)) fails :not_a_fit
+  expect Fit.from_bytes(other) fails reason_to_refuse(other)
 }
+
+fn reason_to_refuse(other: [u8]) -> ReadError {
+  if other.size < 12 or other.le64(0) != u64(other.size - 12) { return :wrong_size }
+  if other.le32(8) != crc.crc32(0, other[12..]) { :damaged } else { :not_a_fit }
+}
+
+// Twelve zeros are the right size and checksum for no contents at all.
+expect Fit.from_bytes(List.filled(12, u8(0))) fails :not_a_fit
 
 // It has every part that a fit can have.
 fn small_fit() -> Fit {
