@@ -14,6 +14,8 @@ None.
 8. A fit gives the same signals and cleaned samples, to the last digit, however I split a recording into blocks, and whether or not it was saved and read back.
 9. What's in a skipped stretch never changes what's learned. That's exactly what I'd get, from the same seed, by cutting those samples out.
 10. Saved bytes that are cut short, have anything added or have any one byte changed are refused. Reading never crashes, whatever the bytes.
+11. With a glitch limit, what's learned is exactly what I'd get, from the same seed, by skipping the listed moments myself.
+12. With no glitch limit, none is looked for or listed, so that option changes no answer and costs no time.
 
 ## Other rules
 - The user's random numbers are a seeded generator, a `random.Rng`.
@@ -31,7 +33,10 @@ None.
 - `restarts` has no upper limit, so a huge one runs out of memory or time.
 - A channel keeps its mean whichever sources are left out. Naming a source twice leaves it out once.
 - An empty stretch may be anywhere from the first sample to just after the last, and is refused beyond those. Of several bad stretches, the reason names the first. One that's both backward and outside is called backward.
-- A skipped sample that's too far from the learned ones is only found after learning, so that refusal has used the random numbers.
+- Skipped stretches are taken out before glitches are looked for, as rule 9 needs. So a skipped moment counts in no mean or deviation, and is never listed as a glitch.
+- For glitches, a channel is flat only if the samples that are left are all equal. Every other channel is judged, even one that adds no source because it's a copy or varies only in its last digit.
+- The rounds that look for glitches have no upper limit, and each reads all the moments that are left.
+- A skipped sample or a glitch that's too far from the learned ones is only refused after learning, so that refusal has used the random numbers.
 - A fit makes its signals from the channels that were counted as independent. So a copied or summed channel has no effect on them, like a flat one, and may hold any sample within ±1e300. If it stops following the others, the difference is all in its own `discarded`.
 - A channel that varied only by rounding keeps its weights, which are as small as that rounding. So a fit rebuilds it as its mean plus those times the signals. One that never varied is rebuilt as exactly its mean.
 - A saved fit's checksum is against accidents. Bytes that were forged with a right one are read if they have a fit's shape and its numbers are in range, and their order, signs and ratings are taken on trust.
