@@ -57,6 +57,16 @@ fn Residual.mean(self) -> F64 { @in_channel_units(@rough_mean + @removed.mean) }
 
 fn Residual.times_floor(self) -> F64 { root_mean_square(@samples) / @floor }
 
+// Returns how many standard deviations each sample is above the mean, or none if they're all equal.
+// The samples have to be finite, and there has to be one.
+pub fn standardized(channel: [F64]) -> List<F64>? {
+  var samples = Residual(channel, noise_floor: 0.0).samples
+  deviation = root_mean_square(samples)
+  if deviation == 0.0 { return none }
+  for edit sample in samples { sample /= deviation }
+  samples
+}
+
 // Returns a signal for each independent channel. A channel is independent if the ones that were
 // taken before it leave more than `noise_floor` of its standard deviation unexplained. The channels
 // have to be finite, of one length, and not empty.
