@@ -97,7 +97,8 @@ pub fn Separation.fit(self) -> Fit {
 }
 
 // Separates new samples from the same sensors, in the same order, and learns nothing from them.
-// Only the result's signals, `discarded` and `sample_count` are about these samples.
+// Only the result's signals, `discarded` and `sample_count` are about these samples. No glitches
+// are looked for.
 pub fn Fit.apply(self, channels: [List<F64>]) -> Separation fails InputError {
   spec is_valid = is_recording(channels) and channels.size == @means.size
 
@@ -106,12 +107,14 @@ pub fn Fit.apply(self, channels: [List<F64>]) -> Separation fails InputError {
     holds_fit(result, self) and result.sample_count == channels[0].size
   }
 
-  claim if succeeds { has_signals_of(result, self, channels) }
+  claim if succeeds {
+    has_signals_of(result, self, channels) and result.glitches.is_empty()
+  }
 
   if channels.size != @means.size { fail :wrong_channel_count(@means.size) }
   check_channels(channels)
 
-  var separation = @cover(channels, discarded: @means.map(_ => 0.0))
+  var separation = @cover(channels, discarded: @means.map(_ => 0.0), found: [])
   separation.discarded = List.filled_by(channels.size, channel => {
     rms_difference(separation.rebuilt_channel(channel, []), channels[channel])
   })
@@ -119,14 +122,19 @@ pub fn Fit.apply(self, channels: [List<F64>]) -> Separation fails InputError {
   separation
 }
 
-// Gives each source its signal for these channels, which have been checked.
-fn Fit.cover(self, channels: [List<F64>], discarded: [F64]) -> Separation fails InputError {
+// Gives each source its signal for these channels, which have been checked. `found` is the
+// glitches to list.
+fn Fit.cover(self, channels: [List<F64>], discarded: [F64], found: [Size]) -> Separation
+    fails InputError {
   claim succeeds or fails :too_far(_)
   claim if succeeds {
     holds_fit(result, self) and result.sample_count == channels[0].size
   }
 
-  claim if succeeds { identical(result.discarded, discarded) }
+  claim if succeeds {
+    identical(result.discarded, discarded) and result.glitches == found
+  }
+
   claim if succeeds { has_signals_of(result, self, channels) }
 
   white = @recipe.follow(channels)
@@ -139,6 +147,7 @@ fn Fit.cover(self, channels: [List<F64>], discarded: [F64]) -> Separation fails 
     means: @means,
     discarded,
     sample_count,
+    glitches: found,
     recipe: @recipe,
   }
 }

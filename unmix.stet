@@ -11,6 +11,7 @@ import parallel
 import random
 import ./src/envelope
 import ./src/fast_ica { Output }
+import ./src/glitches
 import ./src/matrix { Matrix }
 import ./src/recipe { Recipe }
 import ./src/stability
@@ -24,6 +25,7 @@ pub const max_magnitude = 1e300
 pub type Positive = Int where it >= 1
 pub type MinCorrelation = stability.MinCorrelation
 pub type Stretch = stretches.Stretch
+pub type GlitchLimit = glitches.Limit
 
 // Below the lower limit, rounding errors in a long recording would count as sources.
 pub type NoiseFloor = F64 where 1e-9 <= it < 1.0
@@ -52,6 +54,10 @@ pub data Options {
   // Stretches to keep out of the learning, each as its first sample and the one after its last.
   // They may overlap, be empty, and come in any order.
   skipped: List<Stretch> = [],
+
+  // A moment is a glitch, and is kept out of the learning, if any channel is more than this many
+  // standard deviations from its mean there. Skipped stretches aren't judged, and don't count.
+  glitch_limit: GlitchLimit? = none,
 }
 
 // Channels, samples and stretches are numbered from 0.
@@ -65,6 +71,7 @@ pub type InputError =
   | all_skipped
   | wrong_channel_count(expected: Size)
   | too_far(sample: Size)
+  | all_glitches
 
 InputError is Shown {
   fn text(self) -> Text {
@@ -80,6 +87,7 @@ InputError is Shown {
       :wrong_channel_count(expected) =>
         "the fit needs exactly {expected.with_noun("channel", "channels")}"
       :too_far(sample) => "sample {sample} is so far from the learned ones that it could overflow"
+      :all_glitches => "every moment is a glitch or is skipped, so there's nothing to learn from"
     }
   }
 }
@@ -138,10 +146,13 @@ pub type Separation {
   pub readonly independent_channels: Size,
   pub readonly means: List<F64>,
 
-  // For each channel, the root mean square of the part that wasn't retained. Skipped samples don't
-  // count.
+  // For each channel, the root mean square of the part that wasn't retained. Skipped samples and
+  // glitches don't count.
   pub readonly discarded: List<F64>,
   pub readonly sample_count: Size,
+
+  // The moments that were beyond glitch_limit, by their places in the whole recording, in order.
+  pub readonly glitches: List<Size>,
   recipe: Recipe,
 }
   // A proof can't follow the numerics, so these are checked whenever a Separation is made.
@@ -223,9 +234,19 @@ pub fn separate(
   spec is_valid = is_recording(channels)
     and (options.required_restarts else 1) <= options.restarts
     and can_skip(options.skipped, channels[0].size)
-  spec skips_nothing = every (start, end) in options.skipped { start == end }
 
-  claim if is_valid { succeeds or (fails :too_far(_) and not skips_nothing) } else { fails }
+  claim if is_valid {
+    unlearned = options.skipped + stretches.of_moments(find_glitches(channels, options))
+    if can_skip(unlearned, channels[0].size) {
+      succeeds or (fails :too_far(_) and not are_empty(unlearned))
+    } else {
+      fails :all_glitches
+    }
+  } else {
+    fails
+  }
+
+  claim if succeeds { result.glitches == find_glitches(channels, options) }
   claim if succeeds {
     result.independent_channels <= channels.size
       and result.sources.size
@@ -265,14 +286,15 @@ pub fn separate(
     result.means.size == channels.size and result.sample_count == channels[0].size
   }
 
-  claim if succeeds and skips_nothing {
+  claim if succeeds and are_empty(options.skipped) and result.glitches.is_empty() {
     every source in result.sources { has_true_score(source) }
   }
 
-  // What's learned comes from the samples that aren't skipped, and from no others.
+  // What's learned comes from the samples that are neither skipped nor glitches, and from no
+  // others.
   claim if succeeds {
-    kept = stretches.cut(channels, options.skipped)
-    alone = learned_from(kept, old rng, Options { ..options, skipped: [] })
+    kept = stretches.cut(channels, options.skipped + stretches.of_moments(result.glitches))
+    alone = learned_from(kept, old rng, Options { ..options, skipped: [], glitch_limit: none })
     identical(result.fit(), alone.fit()) and identical(result.discarded, alone.discarded)
   }
 
@@ -282,26 +304,38 @@ pub fn separate(
   }
 
   check_stretches(options.skipped, channels[0].size)
-  unskipped = Options { ..options, skipped: [] }
-  if options.skipped.all(((start, end)) => start == end) {
-    prove identical(stretches.cut(channels, options.skipped), channels)
+  found = find_glitches(channels, options)
+  left_out = options.skipped + stretches.of_moments(found)
+  unskipped = Options { ..options, skipped: [], glitch_limit: none }
+  if left_out.all(((start, end)) => start == end) {
+    prove identical(stretches.cut(channels, left_out), channels)
     return learn(channels, edit rng, unskipped)
   }
 
-  rest = stretches.cut(channels, options.skipped)
-  if rest[0].is_empty() { fail :all_skipped }
+  rest = stretches.cut(channels, left_out)
+  if rest[0].is_empty() {
+    fail if found.is_empty() { :all_skipped } else { :all_glitches }
+  }
+
   learned = learn(rest, edit rng, unskipped)
   prove identical(learned, learned_from(rest, old rng, unskipped))
-  separation = learned.fit().cover(channels, learned.discarded)
+  separation = learned.fit().cover(channels, learned.discarded, found)
   proof same_count_of_noise(learned.sources, separation.sources)
   prove identical(separation.fit(), learned.fit())
   separation
 }
 
+// What's in a skipped stretch mustn't change what's learned, so it's cut out before any is judged.
+fn find_glitches(channels: [List<F64>], options: Options) -> List<Size> {
+  limit = options.glitch_limit else return []
+  places = stretches.kept_positions(channels[0].size, options.skipped)
+  glitches.find(stretches.cut(channels, options.skipped), limit).map(index => places[index])
+}
+
 // Learns from all of these samples, which have been checked.
 fn learn(channels: [List<F64>], edit rng: random.Rng, options: Options) -> Separation {
   claim result.means.size == channels.size and result.sample_count == channels[0].size
-  claim result.independent_channels <= channels.size
+  claim result.independent_channels <= channels.size and result.glitches.is_empty()
   claim result.sources.size
     == min(result.independent_channels, options.max_sources else channels.size)
   claim every source in result.sources { is_rated_fairly(source, result.sources, options) }
@@ -333,6 +367,7 @@ fn learn(channels: [List<F64>], edit rng: random.Rng, options: Options) -> Separ
     means: whitened.means,
     discarded: whitened.discarded,
     sample_count: channels[0].size,
+    glitches: [],
     recipe: whitened.recipe,
   }
 }
@@ -481,6 +516,10 @@ spec fn is_recording(channels: [List<F64>]) -> Bool {
 fn learned_from(channels: [List<F64>], rng: random.Rng, options: Options) -> Separation {
   var own = copy rng
   learn(channels, edit own, options)
+}
+
+spec fn are_empty(skipped: [Stretch]) -> Bool {
+  every (start, end) in skipped { start == end }
 }
 
 spec fn can_skip(skipped: [Stretch], sample_count: Int) -> Bool {

@@ -339,6 +339,8 @@ test "a refusal says what's wrong" {
   expect "{InputError.backward_stretch(1)}" == "skipped stretch 1 ends before it starts"
   expect "{InputError.stretch_outside(2)}" == "skipped stretch 2 reaches outside the recording"
   expect "{InputError.all_skipped}" == "every sample is skipped, so there's nothing to learn from"
+  expect "{InputError.all_glitches}"
+    == "every moment is a glitch or is skipped, so there's nothing to learn from"
   expect "{InputError.wrong_channel_count(3)}" == "the fit needs exactly 3 channels"
   expect "{InputError.too_far(4)}"
     == "sample 4 is so far from the learned ones that it could overflow"

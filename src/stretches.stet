@@ -7,6 +7,9 @@ pub spec fn is_skipped(stretches: [Stretch], at: Int) -> Bool {
   any (start, end) in stretches { start <= at < end }
 }
 
+// Returns a stretch for each of these positions, which holds just that one.
+pub fn of_moments(positions: [Size]) -> List<Stretch> { positions.map(at => (Int(at), at + 1)) }
+
 // Returns the channels without the samples that are in any stretch.
 pub fn cut(channels: [List<F64>], stretches: [Stretch]) -> List<List<F64>> {
   require not channels.is_empty(), channels.all(samples => samples.size == channels[0].size)
@@ -25,7 +28,7 @@ pub fn cut(channels: [List<F64>], stretches: [Stretch]) -> List<List<F64>> {
 
 // Returns the positions that are in no stretch, in order. The time it takes doesn't grow with how
 // much the stretches overlap.
-fn kept_positions(sample_count: Size, stretches: [Stretch]) -> List<Size> {
+pub fn kept_positions(sample_count: Size, stretches: [Stretch]) -> List<Size> {
   require stretches.all(((start, end)) => 0 <= start <= end <= sample_count)
   claim result == range_list(0, sample_count).filter(at => not is_skipped(stretches, at))
 

@@ -3,25 +3,9 @@
 import random
 import unmix { Options, Stretch }
 import ../src/helpers { Rows, are_white, bell_shaped, correlation, has_signal, rows_are_near }
-import ./workshop { first_recording, machines, separated, signals_of }
+import ./workshop { cut, first_recording, machines, separated, signals_of, with_glitches }
 
 const glitches: List<Stretch> = [(490, 510), (3990, 4010)]
-
-fn with_glitches(size: F64) -> Rows {
-  var channels = first_recording()
-  channels[1][500] += size
-  channels[2][4000] -= size
-  channels
-}
-
-fn cut(rows: Rows, skipped: [Stretch]) -> Rows {
-  rows.map(samples => {
-    List
-      .filled_by(samples.size, at => at)
-      .filter(at => not skipped.any(((start, end)) => start <= at < end))
-      .map(at => samples[at])
-  })
-}
 
 test "two glitches cost all three machines, unless they're skipped" {
   (channels, truth) = (with_glitches(300.0), machines(0, 8000))

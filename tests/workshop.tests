@@ -1,7 +1,7 @@
 // Three machines and the three sensors that hear them, which several files of tests share.
 
 import random
-import unmix { Options, Separation }
+import unmix { Options, Separation, Stretch }
 import ../src/helpers { Rows, mix }
 
 // A sine wave, a sawtooth and a pump, from one time up to another.
@@ -30,4 +30,20 @@ pub fn separated(channels: Rows, options: Options = Options {}) -> Separation {
 
 pub fn signals_of(separation: Separation) -> Rows {
   separation.sources.map(source => source.signal)
+}
+
+pub fn with_glitches(size: F64) -> Rows {
+  var channels = first_recording()
+  channels[1][500] += size
+  channels[2][4000] -= size
+  channels
+}
+
+pub fn cut(rows: Rows, skipped: [Stretch]) -> Rows {
+  rows.map(samples => {
+    List
+      .filled_by(samples.size, at => at)
+      .filter(at => not skipped.any(((start, end)) => start <= at < end))
+      .map(at => samples[at])
+  })
 }
