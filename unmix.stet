@@ -3,7 +3,7 @@
 
 pub module
 
-part fit, proofs/blocks, proofs/saving, proofs/skipping, proofs/without
+part fit, proofs/blocks, proofs/glitch_limit, proofs/saving, proofs/skipping, proofs/without
 
 import bytes { Bytes }
 import math
@@ -248,6 +248,11 @@ pub fn separate(
 
   claim if succeeds { result.glitches == find_glitches(channels, options) }
   claim if succeeds {
+    are_listed_fairly(result.glitches, options.skipped, channels[0].size)
+  }
+
+  claim if succeeds and options.glitch_limit is none { result.glitches.is_empty() }
+  claim if succeeds {
     result.independent_channels <= channels.size
       and result.sources.size
         == min(result.independent_channels, options.max_sources else channels.size)
@@ -308,6 +313,10 @@ pub fn separate(
   left_out = options.skipped + stretches.of_moments(found)
   unskipped = Options { ..options, skipped: [], glitch_limit: none }
   if left_out.all(((start, end)) => start == end) {
+    prove found.is_empty() by {
+      prove found.is_empty() or left_out[options.skipped.size].1 == found[0] + 1
+    }
+
     prove identical(stretches.cut(channels, left_out), channels)
     return learn(channels, edit rng, unskipped)
   }
@@ -327,6 +336,10 @@ pub fn separate(
 
 // What's in a skipped stretch mustn't change what's learned, so it's cut out before any is judged.
 fn find_glitches(channels: [List<F64>], options: Options) -> List<Size> {
+  require not channels.is_empty()
+  claim if options.glitch_limit is none { result.is_empty() }
+  claim are_listed_fairly(result, options.skipped, channels[0].size)
+
   limit = options.glitch_limit else return []
   places = stretches.kept_positions(channels[0].size, options.skipped)
   glitches.find(stretches.cut(channels, options.skipped), limit).map(index => places[index])
@@ -520,6 +533,11 @@ fn learned_from(channels: [List<F64>], rng: random.Rng, options: Options) -> Sep
 
 spec fn are_empty(skipped: [Stretch]) -> Bool {
   every (start, end) in skipped { start == end }
+}
+
+spec fn are_listed_fairly(found: [Size], skipped: [Stretch], sample_count: Int) -> Bool {
+  stretches.are_in_order(found)
+    and every at in found { at < sample_count and not stretches.is_skipped(skipped, at) }
 }
 
 spec fn can_skip(skipped: [Stretch], sample_count: Int) -> Bool {

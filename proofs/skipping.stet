@@ -24,6 +24,13 @@ pub proof fn skipped_samples_teach_nothing(
   prove if is_recording(a) and can_skip(options.skipped, a[0].size) {
     identical(stretches.cut(a, options.skipped), stretches.cut(b, options.skipped))
   }
+
+  if separated_by(a, rng, options) returns first and separated_by(b, rng, options) returns second {
+    prove first.glitches == second.glitches
+    stretches.moments_are_skipped(options.skipped, first.glitches, a[0].size)
+    left_out = options.skipped + stretches.of_moments(first.glitches)
+    prove identical(stretches.cut(a, left_out), stretches.cut(b, left_out))
+  }
 }
 
 // Skipping stretches teaches exactly what cutting them out does.
@@ -34,6 +41,42 @@ pub proof fn skipping_is_like_cutting(channels: [List<F64>], rng: random.Rng, op
       identical(skipping.fit(), cutting.fit()) and identical(skipping.discarded, cutting.discarded)
     }
   }
+
+  if separated_by(channels, rng, options) returns skipping {
+    rest = stretches.cut(channels, options.skipped)
+    if separated_by(rest, rng, Options { ..options, skipped: [] }) returns cutting {
+      cutting_first_leaves_the_same(channels, options, skipping.glitches, cutting.glitches)
+    }
+  }
+}
+
+// The same moments are glitches whether the stretches are skipped or cut out, though their places
+// differ.
+proof fn cutting_first_leaves_the_same(
+  channels: [List<F64>],
+  options: Options,
+  in_whole: [Size],
+  in_rest: [Size],
+) {
+  require is_recording(channels), can_skip(options.skipped, channels[0].size)
+
+  spec rest = stretches.cut(channels, options.skipped)
+  spec both = options.skipped + stretches.of_moments(in_whole)
+
+  require find_glitches(channels, options) == in_whole
+  require find_glitches(rest, Options { ..options, skipped: [] }) == in_rest
+  require both.size <= Size.max_items()
+
+  claim identical(stretches.cut(rest, stretches.of_moments(in_rest)), stretches.cut(channels, both))
+
+  places = stretches.kept_of(channels[0].size, options.skipped)
+  filter_all(range_list(0, rest[0].size), at => not stretches.is_skipped([], at))
+  prove in_whole.size == in_rest.size
+    and every index, at in in_rest { in_whole[index] == places[at] }
+  prove every index, at in places { in_whole.has(at) == in_rest.has(index) }
+  stretches.moments_are_skipped(options.skipped, in_whole, channels[0].size)
+  stretches.moments_are_skipped([], in_rest, rest[0].size)
+  stretches.cut_twice(channels, options.skipped, stretches.of_moments(in_rest), both)
 }
 
 spec fn differ_only_in(a: [List<F64>], b: [List<F64>], skipped: [Stretch]) -> Bool {
