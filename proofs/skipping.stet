@@ -27,7 +27,6 @@ pub proof fn skipped_samples_teach_nothing(
 
   if separated_by(a, rng, options) returns first and separated_by(b, rng, options) returns second {
     prove first.glitches == second.glitches
-    stretches.moments_are_skipped(options.skipped, first.glitches, a[0].size)
     left_out = options.skipped + stretches.of_moments(first.glitches)
     prove identical(stretches.cut(a, left_out), stretches.cut(b, left_out))
   }
@@ -74,8 +73,6 @@ proof fn cutting_first_leaves_the_same(
   prove in_whole.size == in_rest.size
     and every index, at in in_rest { in_whole[index] == places[at] }
   prove every index, at in places { in_whole.has(at) == in_rest.has(index) }
-  stretches.moments_are_skipped(options.skipped, in_whole, channels[0].size)
-  stretches.moments_are_skipped([], in_rest, rest[0].size)
   stretches.cut_twice(channels, options.skipped, stretches.of_moments(in_rest), both)
 }
 

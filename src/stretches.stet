@@ -57,6 +57,8 @@ pub fn kept_positions(sample_count: Size, stretches: [Stretch]) -> List<Size> {
   for at, end in ends {
     invariant every earlier in 0..at { ends[earlier] <= skipped_until }
     invariant skipped_until == 0 or any earlier in 0..at { ends[earlier] == skipped_until }
+
+    // The claim holds for the positions so far.
     invariant kept == range_list(0, at).filter(each => not is_skipped(stretches, each))
 
     skipped_until = max(skipped_until, end)
