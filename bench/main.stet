@@ -1,7 +1,7 @@
 // Times a separation of made-up recordings and a use of its fit, and checks what it finds.
 //
 // Its arguments are the number of sources, the number of further channels that hold only noise, and
-// the number of samples.
+// the number of samples. A glitch limit may follow.
 
 import math
 import random
@@ -10,7 +10,7 @@ import unmix
 type UsageError {}
 
 UsageError is Shown {
-  fn text(self) -> Text { "usage: bench SOURCES NOISE_CHANNELS SAMPLES" }
+  fn text(self) -> Text { "usage: bench SOURCES NOISE_CHANNELS SAMPLES [GLITCH_LIMIT]" }
 }
 
 // Every source has a variance of about 1.
@@ -38,9 +38,17 @@ fn correlation(a: [F64], b: [F64]) -> F64 {
 
 fn parse_count(text: Str) -> Size? { Size.of(try text.to_int()) }
 
+fn parse_limit(text: Str) -> unmix.GlitchLimit? { unmix.GlitchLimit.of(try text.to_float()) }
+
 fn main() {
-  counts = Env.args().map(arg => parse_count(arg.utf8_lossy()))
+  args = Env.args()
+  counts = args.first_items(3).map(arg => parse_count(arg.utf8_lossy()))
   [some(source_count), some(noise_count), some(samples)] = counts else fail UsageError {}
+  glitch_limit: unmix.GlitchLimit? = match args[3..] {
+    [] => none
+    [limit] => parse_limit(limit.utf8_lossy()) else fail UsageError {}
+    else => fail UsageError {}
+  }
 
   var rng = random.new(1)
   truth = List.filled_by(source_count, index => source(index, samples, edit rng))
@@ -48,7 +56,7 @@ fn main() {
   channels = signals.map(_ => random_blend(signals, samples, edit rng))
 
   start = Clock.monotonic()
-  separation = unmix.separate(channels, edit rng)
+  separation = unmix.separate(channels, edit rng, unmix.Options { glitch_limit })
   rebuilt = separation.without([])
   elapsed = Clock.monotonic() - start
 
