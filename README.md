@@ -1,5 +1,5 @@
 # unmix
-A Stet package that recovers independent signals from several mixtures of them, by FastICA. If some sensors each hear a different blend of a motor, a pump and electrical hum, it gives you those three, says how much of each is in each sensor, and rebuilds the channels without the ones that you don't want. It runs from several random starts, and rates each source by how often it recurs and how unlike noise it is. You can learn your sensors once, from the good stretches of a recording, and keep that to clean any other.
+A Stet package that recovers independent signals from several mixtures of them, by FastICA. If some sensors each hear a different blend of a motor, a pump and electrical hum, it gives you those three, says how much of each is in each sensor, and rebuilds the channels without the ones that you don't want. It runs from several random starts, and rates each source by how often it recurs and how unlike noise it is. You can learn your sensors once, from the good stretches of a recording, and keep that to clean any other. Name the bad stretches yourself, or have it find the glitches.
 
 Add it to your program with `stet add PATH_TO_THIS_FOLDER local/unmix`.
 
@@ -63,14 +63,15 @@ sample 5 was -3.0, and is -1.8
 To clean only the recording that you separated, call `without` on what `separate` returns. demo/main.stet is a longer example that draws its signals. Build it with `stet build demo/main.stet -o tmp/demo`, and run `tmp/demo`.
 
 ## What you get
-`separate(channels, edit rng, options)` takes a list of samples for each sensor. The same channels and seed give the same answer. It fails with an `InputError` if there are no samples, the channels differ in length, a sample isn't a number within ±1e300, or `required_restarts` is set higher than `restarts`. It also fails if a skipped stretch ends before it starts or reaches outside the recording, if every sample is skipped, or if a skipped sample is too far (see below).
+`separate(channels, edit rng, options)` takes a list of samples for each sensor. The same channels and seed give the same answer. It fails with an `InputError` if there are no samples, the channels differ in length, a sample isn't a number within ±1e300, or `required_restarts` is set higher than `restarts`. It also fails if a skipped stretch ends before it starts or reaches outside the recording, if every moment is skipped or is a glitch, or if a skipped sample or a glitch is too far (see below).
 
 | A `Separation` has | Which is |
 |-|-|
 | `sources` | One for each independent channel, up to `max_sources`, strongest first. |
 | `without(indexes)` | The channels, rebuilt without those sources. `without([])` is the retained data. It fails with `NoSuchSource` for a bad index. |
 | `independent_channels` | How many channels aren't flat, copies or blends of the others. |
-| `means`, `discarded` | For each channel, its mean, and the root mean square of the part that wasn't retained. That part is missing from every rebuilt channel. Skipped samples count in neither. |
+| `means`, `discarded` | For each channel, its mean, and the root mean square of the part that wasn't retained. That part is missing from every rebuilt channel. Skipped samples and glitches count in neither. |
+| `glitches` | The moments that were beyond `glitch_limit`, by their place in your recording, counted from 0, in order and once each. With no limit, it's empty. |
 | `fit()` | What was learned, without any samples. |
 
 | A `Source` has | Which is |
@@ -95,13 +96,25 @@ Pass options as in `unmix.Options { restarts: 20, max_sources: 3 }`. Their types
 | `noise_floor` | 1e-6 | The fraction of a channel's standard deviation that the channels already counted must leave unexplained, for it to be independent. It's from 1e-9 to under 1. |
 | `max_iterations` | 200 | The most iterations in a restart, and again if it has to escape from blends of sources. |
 | `skipped` | None | Stretches to keep out of the learning, each as its first sample and the one after its last, counted from 0. They may overlap, be empty and come in any order. All that's learned is as if you had cut them out, and within them, the signals are what the fit gives. |
+| `glitch_limit` | None | How many standard deviations a sample may be from its channel's mean. It's a finite number, 3 or more, which `unmix.GlitchLimit.of(x)` checks. |
+
+## Finding glitches
+With `unmix.Options { glitch_limit: 8.0 }`, a moment is a glitch if its sample in any channel is more than 8 standard deviations from that channel's mean. The variance divides by the number of samples. A huge glitch can hide a smaller one, so the moments that are left are judged again, by their own means and deviations, until a round finds none. A flat channel has no glitches, a channel's units don't matter, and rounding may decide a sample that's within a billionth of the limit.
+
+Glitches are treated as if you had skipped them: they aren't learned from, and the signals and rebuilt channels still cover them. If that leaves nothing to learn from, `separate` fails with `all_glitches`. The stretches that you skip yourself are taken out first, so they aren't judged, don't count toward a mean or a deviation, and aren't listed.
+
+**Choosing a limit.** Start with 8, and look at the moments in `glitches`. The limit should be well above the peaks of your real signals, and below the glitches.
+- **A machine that knocks, or runs only rarely, may be taken for glitches,** and then it isn't learned. At a limit of 8, that can happen to a loud on/off machine that runs less than 1/65 of the time. If the glitches come in runs or at regular times, raise the limit, or use none and skip the real ones by hand.
+- A steady tone peaks at 1.4 deviations. Bell-shaped noise passes 3 once in 370 samples of each channel, 5 once in 1.7 million, and 6 once in 500 million.
+- With noisy sensors, stay at 5 or more. A lower limit cuts the tails off the noise, which is then no longer bell-shaped. At a limit of 3, 100,000 samples of pure noise can come back as reliable sources.
+- Among n moments, no sample can be more than √(n − 1) deviations out, so a limit of 8 finds nothing in under 65 moments. Likewise, glitches of one size hide each other if they fill more than 1/65 of a channel. Skip a long dropout by hand.
 
 ## Using and keeping a fit
 | A `Fit` has | Which is |
 |-|-|
 | `independent_channels`, `means` | The separation's. |
 | `sources` | A `LearnedSource` for each of the separation's, in order. It has all that a `Source` has but the signal. |
-| `apply(channels)` | A `Separation` of new samples from the same sensors, from one moment up. Its signals, `without` and `discarded` are for those samples, and the rest is as it was learned. It fails with an `InputError` for bad channels as `separate` does, for the wrong number of them, and for a sample that's too far. |
+| `apply(channels)` | A `Separation` of new samples from the same sensors, from one moment up. Its signals, `without` and `discarded` are for those samples, and the rest is as it was learned, except that it looks for no glitches and lists none. It fails with an `InputError` for bad channels as `separate` does, for the wrong number of them, and for a sample that's too far. |
 | `to_bytes()` | Bytes to store. Their size doesn't grow with the recording, and is under 9,000 for 16 channels with the default options. |
 | `Fit.from_bytes(saved)` | The fit again. It fails with a `ReadError`, which is `wrong_size`, `damaged`, or `not_a_fit` if intact bytes hold something else. |
 
@@ -117,7 +130,7 @@ Pass options as in `unmix.Options { restarts: 20, max_sources: 3 }`. Their types
 - The score takes the samples to be independent, so noise that varies slowly may not be noise-like, and may be called reliable. So may noise with only a few samples for each channel.
 - Sources that run in step, such as a tone and its harmonics, aren't independent. Two tones are told apart, but with more, or with other shapes, they may be rated unreliable or come back as reliable blends.
 
-The restarts share the cores. On four cores with the default options, learning from 16 channels of 100,000 samples takes about 1 second, 16 of a million about 10, and 64 of 100,000 about 30. On one core, a fit cleans those in about 0.03, 0.4 and 0.4 seconds. bench/main.stet measures that.
+The restarts share the cores. On four cores with the default options, learning from 16 channels of 100,000 samples takes about 1 second, 16 of a million about 10, and 64 of 100,000 about 30. On one core, a fit cleans those in about 0.03, 0.4 and 0.4 seconds. bench/main.stet measures that. A glitch limit adds about 0.04 seconds a round for 16 channels of a million. There are usually a few rounds, but a sound that dies away into perfect silence can take a thousand or more.
 
 ## What's proved
 These hold for every call that returns. That a call doesn't panic is only tested, except for `Fit.from_bytes`.
@@ -128,11 +141,12 @@ These hold for every call that returns. That a call doesn't panic is only tested
 - A source has a match for each restart. It's reliable exactly when the required number of them reach `min_correlation`, and either it isn't noise-like or it's the only source that is. So of two noise-like sources, neither is ever reliable. The step that withdraws that rating changes nothing else.
 - In the step that runs the restarts, each start gives its own match, which is from 0 to 1, and is with the closest output that settled. The proof starts from the list of starts. Drawing those, judging what has settled, working out a correlation and choosing the most typical restart are only tested.
 - `without` returns as many channels and samples as went in. Each sample is the sum of weight times signal over exactly the sources that weren't named, plus the channel's mean. So nothing of a named source is used, and the order and repeats of the indexes don't matter. That this sum is close to your data is only tested.
-- Skipping stretches gives exactly the fit and the `discarded` that cutting them out does, from the same random numbers. So two recordings that differ only within those stretches teach the same, if neither is refused.
+- Skipping stretches gives exactly the fit and the `discarded` that cutting them out does, from the same random numbers. So two recordings that differ only within those stretches teach the same, if neither is refused. Both hold with or without a glitch limit.
+- A glitch limit gives exactly the fit and the `discarded` that you get by skipping the listed moments as well, with no limit and the same random numbers. The list is in order, has no repeats, and holds only moments of your recording that you didn't skip. It's empty with no limit, and from `apply`. The rounds always end. That the listed moments are the right ones is only tested.
 - A fit has its separation's count, means, weights, strengths, matches, scores and ratings, in the same order, and `apply` passes them on unchanged.
 - A fit gives a moment the same signals and cleaned samples, to the last bit, wherever it is and whatever other samples come with it. That those are the right signals is only tested.
 - A saved fit reads back exactly. Its bytes are refused if they're cut short, have anything added at the end, or have any one byte changed. Reading never panics or loops forever, whatever the bytes.
-- `separate`, `apply` and `without` refuse all the bad input that's listed above, and fail for no other reason than `too_far`, which `separate` only gives if it skips a sample. Which samples are too far, and which other `InputError` you get, is only tested.
+- `separate`, `apply` and `without` refuse all the bad input that's listed above, and fail for no other reason than `too_far`, which `separate` only gives if it skips a sample or finds a glitch. If the glitches that were found take all the moments that were left, the reason is `all_glitches`. Which samples are too far, and which other `InputError` you get, is only tested.
 
 ## What's checked on every call
 `separate` and `apply` panic before they would return a NaN or an infinity, or signals and weights of the wrong length. No input is known to cause that. The proofs of order, sign and rebuilding rely on these checks. A fit's shape is checked whenever one is made, and bytes that fail that check are refused. Other indexes and lengths are checked where they aren't proved.
@@ -142,6 +156,7 @@ These hold for every call that returns. That a call doesn't panic is only tested
 - A fit gives its own recording the same signals and rebuilt channels again, for samples of any size. Given new samples that are made from its weights, it finds the signals that made them, and leaving one out removes that and nothing else. A flat channel has no effect, and is rebuilt as its mean.
 - For new samples, `discarded` is what's missing from the rebuilt channels. With a source for each channel, that's within 1e-12 of the channel's learned peak, times the largest signal if that's over 1.
 - New samples of any size, and fits with forged bytes, give finite answers or a refusal. A moment is too far whether it comes alone or with others. A byte that's inserted anywhere in a saved fit is noticed.
+- The glitches agree with a model that works in exact whole numbers, in any units and with any offset, and change within a billionth of the limit. With them, the signals and rebuilt channels are exactly those from skipping by hand.
 - Known sources and their weights are recovered, in the same order and with the same signs from any seed tried, even when they're exactly as strong as each other. NOTES.md says when a seed can still matter.
 - On/off machines are recovered whether they run 5% of the time or 95%, and so is a pure tone at 1/2, 3/2, 2 or 3 times the hum's frequency.
 - Motors that vibrate as a sine, a square wave or a sawtooth are recovered and reliable, whether they run 10% of the time or 90%.

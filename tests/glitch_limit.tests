@@ -100,6 +100,13 @@ test "a glitch whose signal could overflow is refused, as a skipped sample is" {
   expect limited([faint + [1e300]], 3.0, [(0, 2)]) fails :too_far(20)
 }
 
+// README.md warns of this.
+test "at a limit of 8, a machine that runs under 1/65 of the time is taken for glitches" {
+  period = each(64, 66)
+  pump = List.filled_by(3 * period, at => if at % period == 0 { 1.0 } else { 0.0 })
+  expect limited([pump], 8.0).glitches.size == if period > 65 { 3 } else { 0 }
+}
+
 type Position = Int where 0 <= it <= 30
 type Few = Int where 1 <= it <= 3
 
