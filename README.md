@@ -133,20 +133,25 @@ Glitches are treated as if you had skipped them: they aren't learned from, and t
 The restarts share the cores. On four cores with the default options, learning from 16 channels of 100,000 samples takes about 1 second, 16 of a million about 10, and 64 of 100,000 about 30. On one core, a fit cleans those in about 0.03, 0.4 and 0.4 seconds. bench/main.stet measures that. A glitch limit adds about 0.04 seconds a round for 16 channels of a million. There are usually a few rounds, but a sound that dies away into perfect silence can take a thousand or more.
 
 ## What's proved
-These hold for every call that returns. That a call doesn't panic is only tested, except for `Fit.from_bytes`.
-- There are exactly `independent_channels` sources, or `max_sources` if that's fewer, and never more than there are channels. Counting the independent channels is only tested.
-- No source has a greater `strength()` than the one before it, and equally strong ones are ordered by their sum of `weights[i] / (i + π)`. A strength is at most a millionth above the length of the weights, and never below it. Working out that length and that sum, and that close lengths do tie, is only tested.
-- A source's largest weight is zero or more. Of weights within a millionth of the largest, it's the first that counts. That it's above zero, and that the signal is turned over with the weights, is only tested.
-- A source is noise-like exactly when its `non_gaussianity()` is at or under the cutoff. That this score tells noise from machines is only tested.
-- A source has a match for each restart. It's reliable exactly when the required number of them reach `min_correlation`, and either it isn't noise-like or it's the only source that is. So of two noise-like sources, neither is ever reliable. The step that withdraws that rating changes nothing else.
-- In the step that runs the restarts, each start gives its own match, which is from 0 to 1, and is with the closest output that settled. The proof starts from the list of starts. Drawing those, judging what has settled, working out a correlation and choosing the most typical restart are only tested.
-- `without` returns as many channels and samples as went in. Each sample is the sum of weight times signal over exactly the sources that weren't named, plus the channel's mean. So nothing of a named source is used, and the order and repeats of the indexes don't matter. That this sum is close to your data is only tested.
-- Skipping stretches gives exactly the fit and the `discarded` that cutting them out does, from the same random numbers. So two recordings that differ only within those stretches teach the same, if neither is refused. Both hold with or without a glitch limit.
-- A glitch limit gives exactly the fit and the `discarded` that you get by skipping the listed moments as well, with no limit and the same random numbers. The list is in order, has no repeats, and holds only moments of your recording that you didn't skip. It's empty with no limit, and from `apply`. The rounds always end. That the listed moments are the right ones is only tested.
-- A fit has its separation's count, means, weights, strengths, matches, scores and ratings, in the same order, and `apply` passes them on unchanged.
-- A fit gives a moment the same signals and cleaned samples, to the last bit, wherever it is and whatever other samples come with it. That those are the right signals is only tested.
-- A saved fit reads back exactly. Its bytes are refused if they're cut short, have anything added at the end, or have any one byte changed. Reading never panics or loops forever, whatever the bytes.
-- `separate`, `apply` and `without` refuse all the bad input that's listed above, and fail for no other reason than `too_far`, which `separate` only gives if it skips a sample or finds a glitch. If the glitches that were found take all the moments that were left, the reason is `all_glitches`. Which samples are too far, and which other `InputError` you get, is only tested.
+The proofs are about how sources are counted, ordered, rated, rebuilt and saved. Three things are only tested, for all of the rules below:
+- **That the sources are your real machines.** No proof says that a signal or its weights are right, even if it's rated reliable.
+- **That you get an answer.** The rules are about calls that succeed, unless they name a refusal. No proof says which samples are refused as `too_far`, or that a call doesn't panic, except for `Fit.from_bytes`.
+- **The arithmetic that the rules refer to:** a length, a correlation, the score and the sum that breaks ties.
+
+The rules are:
+- **Count.** There are exactly `independent_channels` sources, or `max_sources` if that's fewer, and never more than there are channels. Counting the independent channels is only tested.
+- **Order.** No source has a greater `strength()` than the one before it. Of equally strong ones, the first has the larger sum of `weights[i] / (i + π)`. A strength is at most a millionth above the length of the weights, and never below it. That close lengths do tie is only tested.
+- **Sign.** A source's largest weight is zero or more. Of weights within a millionth of the largest, it's the first that counts. That it's above zero, and that the signal is turned over with the weights, is only tested.
+- **Noise.** A source is noise-like exactly when its `non_gaussianity()` is at or under the cutoff. That this score tells noise from machines is only tested.
+- **Rating.** A source is reliable exactly when the required number of its matches reach `min_correlation`, and either it isn't noise-like or it's the only source that is. So of two noise-like sources, neither is ever reliable.
+- **Matches.** A source has a match for each restart. When the restarts are compared, each gives its own match, from 0 to 1, with the closest of its outputs that settled. That the restarts begin differently, which outputs have settled and which restart supplies the sources are only tested.
+- **Cleaning.** `without` returns as many channels and samples as went in. Each sample is the channel's mean, plus weight times signal for each source that you didn't name. So nothing of a named source is used, and the order and repeats of the indexes don't matter. That keeping every source gives your data back is only tested.
+- **Skipping.** From the same seed, skipping stretches gives exactly the fit and the `discarded` that cutting them out does. So what's in those stretches never changes what's learned. That holds with or without a glitch limit.
+- **Glitches.** From the same seed, a glitch limit gives exactly the fit and the `discarded` that you get with no limit by skipping the listed moments too. The list is in order, has no repeats, and holds only moments of your recording that you didn't skip. It's empty with no limit, and from `apply`. The search always ends. That it finds every glitch, and nothing else, is only tested.
+- **Fits.** A fit has its separation's count, means, weights, strengths, matches, scores and ratings, in the same order, and `apply` passes them on unchanged.
+- **Blocks.** A fit gives a moment the same signals and cleaned samples, to the last bit, however you split the recording into blocks.
+- **Saving.** A saved fit reads back exactly. Its bytes are refused if they're cut short, have anything added at the end, or have any one byte changed. Reading never panics or loops forever, whatever the bytes. That a fit saved by an earlier version still reads is only tested.
+- **Refusals.** `separate`, `apply` and `without` refuse bad channels, bad stretches, too few restarts and bad indexes, as described above. If glitches take all the moments that you didn't skip, `separate` fails with `all_glitches`. The only other refusal is `too_far`, which `separate` never gives unless it skips a sample or finds a glitch. Which reason you get for bad input is only tested.
 
 ## What's checked on every call
 `separate` and `apply` panic before they would return a NaN or an infinity, or signals and weights of the wrong length. No input is known to cause that. The proofs of order, sign and rebuilding rely on these checks. A fit's shape is checked whenever one is made, and bytes that fail that check are refused. Other indexes and lengths are checked where they aren't proved.
