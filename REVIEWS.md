@@ -39,3 +39,49 @@ README.md or NOTES.md allows each of these, but each could hurt a user. "The wor
 - 3,000 forged fits with right checksums. Each was refused or gave finite answers.
 - 3,000 mixtures of 2 to 4 machines of 16 shapes, and 200 of 6 to 12. In 15 of them, a reliable source correlated under 0.9 with every machine, and each of those had two machines that were correlated, in their samples or in their loudness as in item 1.
 - `max_iterations` from 1 to a billion, 1,000 restarts, and up to 64 channels of noise with few samples.
+
+## 2027-01-09, of commit b73ddd4
+I looked where the review above didn't, again from a separate program. The code is the same, so that review's bug is still open. The seed is 1 and the options are the defaults unless a case says otherwise.
+
+### Bug 1: a motor that knocks or surges can come back in reliable blends
+Unlike the blends above, these are of machines that are independent.
+
+**Input.** For t from 0 to 7,999, the motor M is sin(0.83 t), plus 13 when t mod 1,000 is 500. The fan F is the first 8,000 results of `normal()` from `random.new(2)`. The channels are M + 0.6 F and 0.4 M + F.
+
+**The right answer** is F with weights of about (0.60, 1.01), and then M with (0.82, 0.33). SPEC.md says that independent signals are recovered, and README.md that a lone fan "is fixed by the others". None of README.md's exceptions applies: M and F correlate -0.02, their squares -0.006, and M alone scores 45.6, so it's far from noise-like. At the least, a blend shouldn't be called reliable.
+
+**What it did.** It gave weights (0.994, 0.943) and (-0.171, 0.470). Each signal is an even blend, which correlates about 0.7 with M and with F. Both are reliable, recur 10 times of 10 and aren't noise-like, so nothing warns the caller. They score 25.9 and 30.9. `without([1])` should leave 0.6 F in channel 0, but leaves about 0.8 M + 0.7 F.
+
+It's the same with seeds 1 to 20, with 20 different fans, with 100,000 samples (but not a million), with sensor noise of deviation 0.01 or 0.05, and with 100 restarts that have to match at 0.999. These two, mixed in the same way, also give two reliable blends from all 20 seeds:
+- **A surge.** M is sin(0.83 t), times 4.8 while t mod 1,000 is under 20, beside the same fan. A glitch limit of 8 cures the cases with knocks, but finds nothing here and doesn't help.
+- **Two motors and no noise.** One is sin(0.83 t), plus 13 when t mod 997 is 498. The other is sin(0.47 t), plus 13 when t mod 1,009 is 504. They never knock together.
+
+It takes a certain size of knock, and the rarer the knocks, the wider that range. I tried sizes from 0 to 40 in steps of 0.25, beside the fan, with each knock in the middle of its period:
+
+| One knock in | Sizes that fail, in 8,000 samples | In 100,000 |
+|-|-|-|
+| 100 | 4.5 | 4.5 |
+| 500 | 8.25 to 9.5 | 9 to 9.25 |
+| 1,000 | 11.25 to 13.5 | 12.75 to 13.25 |
+| 4,000 | 23.5 to 27.25 | 22 to 27.25 |
+
+### Bug 2: a fit can depend on a summed channel, though NOTES.md says that it doesn't
+**Input.** Take the two channels of `record(0, 2000, hum_level: 1.0)` in README.md's example, add their sum as channel 2, and keep the fit. Apply it to the same samples, but with channel 2 all zeros, as if it were no longer logged.
+
+**The right answer** is the same signals as before, and a `discarded` of (0, 0, 1.094). NOTES.md says that "a copied or summed channel has no effect on them", and that "if it stops following the others, the difference is all in its own `discarded`".
+
+**What it did.** `discarded` is (0, 1.094, 0), which blames a good sensor. The hum's signal correlates -0.195 with what it was, and `without([1])` gives -1.91 for sample 5 of channel 0, in place of -2.17. A good sensor got the blame for 278 of 1,000 random pairs of sensors and their sum. Each of the three channels is a blend of the other two, so it may be the promise that's wrong. But a caller also has no list of the channels that a fit reads.
+
+### For the owner to decide
+README.md or NOTES.md allows each of these, but each could hurt a user. "The workshop" is as above.
+
+1. **With a spare sensor, a fit can magnify a small drift hundreds of times.** Give the workshop a fourth sensor, 0.5 S - 0.7 R + 0.2 P, and round all samples to 5 decimal places, as a text file might. The rounding comes back as a fourth source, and all four are reliable. Apply that fit to the next 8,000 samples, rounded too, with the fourth sensor 1% louder. `without([0])` is then off by 5.98 in channel 0 (root mean square), whose whole deviation is 0.81, while `discarded` is under 1e-14. The error is 0.007 without the drift, and 0.006 with the drift and `max_sources: 3`. README.md only recommends that option for speed and to drop noise.
+2. **With one bad sensor, the right `max_sources` can lose a machine.** Give the workshop a fourth channel of nothing but white noise, of deviation 0.5. With `max_sources: 3`, as README.md advises, one source is that noise and two are blends that correlate 0.91 with a machine, and all three are reliable. Only `discarded` shows it. With no `max_sources`, all three machines are recovered.
+3. **Spare noisy sensors take far longer than README.md's times.** With the workshop's machines heard by 16 sensors, each with noise of deviation 0.05, 100,000 samples take 6.8 s and a million take 72 s. The benchmark's 16 machines take 0.7 s and 8.9 s. With `max_sources: 3`, the million take 0.7 s.
+
+### What else I tried
+- 8,000 pairs of machines that switch among 3 to 5 levels. No reliable source correlated under 0.9 with every machine.
+- 32,000 mixtures of 2 or 3 machines from 18 families, such as beats, harmonics, ringing, bursts of noise and coarse steps. In 32 of them a reliable source did, and each of those had a vibration with rare knocks or surges, as in bug 1.
+- 2,000 mixtures of 2 to 6 flat, sparse or heavy-tailed sources, with units from 1e-6 to 1e6 and offsets up to 1e8. Separating the output of `without([0])` always gave one source fewer. Three gave a reliable blend. In two of those the sources were correlated by chance, and in the other, two sources were silent but for 6 and 7 samples of 4,000. With another seed, and the recording repeated, reversed or with its channels reversed, the reliable sources had the same weights and places in all but six. Each of those had very sparse or heavy-tailed sources.
+- 24 and 48 sources, which were all recovered, and up to 8,000 channels with fewer samples than channels, which gave nothing reliable. Those wide fits read back exactly.
+- One core against four, a development build against an optimized one, and 16 calls at once. The answers and saved bytes were the same.
