@@ -1,0 +1,143 @@
+// Checks from outside the package that machines aren't returned as blends, even where a blend is
+// less like a bell than they are.
+
+import math { tau }
+import random
+import unmix { Separation }
+import ../src/helpers { Rows, are_near, bell_shaped, correlation, distance, has_signal, mean, mix }
+import ./workshop
+
+const length = 8000
+const two_sensors: Rows = [[1.0, 0.6], [0.4, 1.0]]
+
+fn motor(speed: F64, size: Size = length) -> List<F64> {
+  List.filled_by(size, at => (speed * F64(at)).sin())
+}
+
+fn tone(hertz: Int, rate: Int, phase: F64, size: Size) -> List<F64> {
+  List.filled_by(size, at => (tau * F64(hertz * at) / F64(rate) + phase).sin())
+}
+
+fn fan(seed: Int) -> List<F64> {
+  var rng = random.new(seed)
+  bell_shaped(edit rng, 1, length)[0]
+}
+
+fn only_while(machines: Rows, is_on: fn(Int) -> Bool) -> Rows {
+  machines.map(samples => {
+    List.filled_by(samples.size, at => if is_on(at) { samples[at] } else { 0.0 })
+  })
+}
+
+// It knocks in the middle of each period.
+fn knocking(samples: [F64], knock: F64, period: Int) -> List<F64> {
+  List.filled_by(
+    samples.size,
+    at => samples[at] + if at % period == period / 2 { knock } else { 0.0 },
+  )
+}
+
+// It surges for the first fiftieth of each period.
+fn surging(samples: [F64], gain: F64, period: Int) -> List<F64> {
+  List.filled_by(
+    samples.size,
+    at => samples[at] * if at % period < period / 50 { gain } else { 1.0 },
+  )
+}
+
+fn with_noise(channels: Rows, deviation: F64, edit rng: random.Rng) -> Rows {
+  channels.map(samples => samples.map(sample => sample + deviation * rng.normal()))
+}
+
+fn separated(machines: Rows, seed: Int = 1) -> Separation {
+  var rng = random.new(seed)
+  unmix.separate(mix(two_sensors, machines), edit rng)
+}
+
+fn reliable_signals(separation: Separation) -> Rows {
+  separation.sources.filter(source => source.is_reliable).map(source => source.signal)
+}
+
+fn check_recovered(machines: Rows, separation: Separation) {
+  expect machines.all(machine => has_signal(reliable_signals(separation), machine, 0.99))
+}
+
+fn check_no_reliable_blend(machines: Rows, separation: Separation) {
+  expect reliable_signals(separation).all(signal => has_signal(machines, signal, 0.95))
+}
+
+fn centered(samples: [F64]) -> List<F64> {
+  middle = mean(samples)
+  samples.map(sample => sample - middle)
+}
+
+// The second machine is the stronger, so it's source 0.
+fn check_told_apart(machines: Rows, weights: Rows) {
+  separation = separated(machines, seed: each(1..=5))
+  expect separation.sources.size == 2
+  for at, source in separation.sources {
+    expect source.is_reliable and correlation(source.signal, machines[1 - at]) >= 0.99
+    expect are_near(source.weights, weights[at], 0.02)
+  }
+
+  expect distance(centered(separation.without([0])[0]), centered(machines[0])) <= 0.02
+}
+
+test "two motors that start together are told apart" {
+  motors = only_while([motor(0.83), motor(0.47)], at => at >= 4000)
+  check_told_apart(motors, [[0.3, 0.5], [0.5, 0.2]])
+}
+
+test "two motors are recovered, whenever they start" {
+  start = 400 * each(0..=18)
+  motors = only_while([motor(0.83), motor(0.47)], at => at >= start)
+  check_recovered(motors, separated(motors))
+}
+
+test "two motors that keep starting and stopping together are recovered" {
+  on_for = 100 * each(1..=9)
+  motors = only_while([motor(0.83), motor(0.47)], at => at % 1000 < on_for)
+  check_recovered(motors, separated(motors))
+}
+
+test "three machines that start together are recovered from noisy sensors" {
+  var rng = random.new(each(1..=3))
+  machines = only_while(workshop.machines(0, length), at => at >= 4000)
+  check_recovered(
+    machines,
+    workshop.separated(with_noise(workshop.heard(machines), 0.02, edit rng)),
+  )
+}
+
+test "two motors that knock are told apart" {
+  motors = [knocking(motor(0.83), 13.0, 997), knocking(motor(0.47), 13.0, 1009)]
+  check_told_apart(motors, [[0.49, 0.817], [0.815, 0.326]])
+}
+
+test "a motor that knocks is told from a fan" {
+  (knock, period) = each((13.0, 1000), (25.0, 4000))
+  machines = [knocking(motor(0.83), knock, period), fan(each(2..=4))]
+  check_recovered(machines, separated(machines))
+}
+
+test "a motor that surges is told from a fan" {
+  machines = [surging(motor(0.83), 4.8, 1000), fan(each(2, 3, 5056, 5116))]
+  check_recovered(machines, separated(machines))
+}
+
+test "no size of knock makes a reliable blend with a fan" {
+  machines = [knocking(motor(0.83), F64(each(0..=40)), each(1000, 4000)), fan(2)]
+  check_no_reliable_blend(machines, separated(machines))
+}
+
+test "hum is told from its second harmonic" {
+  tones = [tone(50, 500, 0.0, length), tone(100, 500, 0.0, length)]
+  check_told_apart(tones, [[0.424, 0.707], [0.707, 0.283]])
+}
+
+test "hum and a harmonic of any phase are recovered" {
+  (hum, harmonic, rate) = each((50, 150, 400), (50, 100, 250), (50, 100, 500), (60, 120, 600))
+  phase = tau * F64(each(0..120)) / 120.0
+  tones = [tone(hum, rate, 0.0, 4000), tone(harmonic, rate, phase, 4000)]
+  check_recovered(tones, separated(tones))
+}
