@@ -141,3 +141,53 @@ test "hum and a harmonic of any phase are recovered" {
   tones = [tone(hum, rate, 0.0, 4000), tone(harmonic, rate, phase, 4000)]
   check_recovered(tones, separated(tones))
 }
+
+// The rest draw machines of each kind, and any sensors. Drawn numbers lean toward the ends of their
+// ranges, and the hard cases are in the middle, so the seed chooses those.
+
+type Several = Int where 2 <= it <= 3
+
+// No two have nearly the same speed.
+fn any_motors(count: Size, edit rng: random.Rng) -> Rows {
+  var slowest = [0.2, 0.7, 1.2, 1.7, 2.2]
+  rng.shuffle(edit slowest)
+  slowest[..count].map(speed => motor(speed + 0.4 * rng.float(), 4000))
+}
+
+fn heard_anyhow(machines: Rows, edit rng: random.Rng) -> Separation {
+  unmix.separate(mix(bell_shaped(edit rng, machines.size + 1, machines.size), machines), edit rng)
+}
+
+test "any motors that run only together are recovered" (seed: u32, count: Several) {
+  var rng = random.new(seed)
+  period = 1000 + rng.below(3001)
+  off_for = period * rng.below(91) / 100
+  motors = only_while(any_motors(count, edit rng), at => at % period >= off_for)
+  check_recovered(motors, heard_anyhow(motors, edit rng))
+}
+
+// At these sizes, a knock or a surge brings a motor's values close to a bell's.
+test "no motors that knock or surge come back as a reliable blend" (seed: u32, has_fan: Bool) {
+  var rng = random.new(seed)
+  var machines = any_motors(2, edit rng).map(samples => {
+    period = 200 + rng.below(1800)
+    knock = F64(period).sqrt() * (0.3 + 0.2 * rng.float())
+    if rng.chance(0.5) { return knocking(samples, knock, period) }
+    surging(samples, 4.0 + 2.0 * rng.float(), period)
+  })
+
+  if has_fan { machines[1] = bell_shaped(edit rng, 1, 4000)[0] }
+  check_no_reliable_blend(machines, heard_anyhow(machines, edit rng))
+}
+
+test "any tones that repeat together within a few samples are recovered" (
+  seed: u32,
+  count: Several,
+) {
+  var rng = random.new(seed)
+  period = 7 + rng.below(18)
+  var multiples = List.filled_by((period - 1) / 2, at => at + 1)
+  rng.shuffle(edit multiples)
+  tones = multiples[..count].map(multiple => tone(multiple, period, tau * rng.float(), 2000))
+  check_recovered(tones, heard_anyhow(tones, edit rng))
+}
