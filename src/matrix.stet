@@ -160,7 +160,7 @@ fn squaring_turn(a: [F64], b: [F64]) -> (F64, F64)? {
   (cosine, cosine * tangent)
 }
 
-simd fn turn(edit a: [F64], edit b: [F64], cosine: F64, sine: F64) {
+pub simd fn turn(edit a: [F64], edit b: [F64], cosine: F64, sine: F64) {
   require a.size == b.size
 
   for at in 0..a.size {
