@@ -16,6 +16,8 @@ import ./src/matrix { Matrix }
 import ./src/recipe { Recipe }
 import ./src/stability
 import ./src/stretches
+import ./src/timing { Timing }
+import ./src/unblending
 import ./src/whitening { Whitened }
 
 // A rebuilt sample can exceed its channel's peak by the square root of the number of samples, and
@@ -48,7 +50,8 @@ pub data Options {
   // deviation unexplained.
   noise_floor: NoiseFloor = 1e-6,
 
-  // The most iterations in one restart. One that lands on blends of sources gets as many again.
+  // The most iterations in one restart. It gets as many again for each of its two ways to escape
+  // from blends of sources.
   max_iterations: Positive = 200,
 
   // Stretches to keep out of the learning, each as its first sample and the one after its last.
@@ -413,7 +416,10 @@ fn is_usable(sample: F64) -> Bool { sample.abs() <= max_magnitude }
 fn rated_sources(whitened: Whitened, starts: [Matrix], options: Options) -> List<Source> {
   require not starts.is_empty()
 
-  spec runs = starts.map(start => fast_ica.run(whitened.signals, start, options.max_iterations))
+  spec runs = starts.map(start => {
+    restart(whitened.signals, Timing(whitened.signals), start, options.max_iterations)
+  })
+
   spec chosen = runs[stability.most_typical(runs, options.min_correlation)]
 
   // No start is left out or counted twice.
@@ -434,13 +440,20 @@ fn rated_sources(whitened: Whitened, starts: [Matrix], options: Options) -> List
     every source in result { is_rated_by_recurrence(source, options) }
   }
 
+  timing = Timing(whitened.signals)
   restarts = parallel.map(starts, start => {
-    fast_ica.run(whitened.signals, start, options.max_iterations)
+    restart(whitened.signals, timing, start, options.max_iterations)
   })
 
   typical = restarts[stability.most_typical(restarts, options.min_correlation)]
   lengths = typical.map(output => matrix.length(matrix.blend(output.direction, whitened.weights)))
   typical.map(output => rated_source(output.direction, whitened, restarts, lengths, options))
+}
+
+fn restart(signals: Matrix, timing: Timing, start: Matrix, max_iterations: Int) -> List<Output> {
+  claim result.size == start.size
+
+  unblending.unblend(fast_ica.run(signals, start, max_iterations), signals, timing, max_iterations)
 }
 
 // It's rated by its recurrences alone, since the other sources aren't known yet.

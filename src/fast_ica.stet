@@ -16,11 +16,11 @@ import ./matrix { Matrix }
 
 // The iterations end early once no output wants to turn further than this, in radians. What's left
 // depends on the start, so it has to be far below the millionth within which weights tie.
-const converged_turn = 1e-9
+pub const converged_turn = 1e-9
 
 // An output has settled if it ends up wanting to turn no further than this. It's looser than
 // converged_turn, because outputs that hold only noise may wander forever, and nudge the others.
-const settled_turn = 1e-2
+pub const settled_turn = 1e-2
 
 // The iterations are split into this many phases, and each one's steps are half as long as the last
 // one's. With full steps throughout, a few channels of noise keep every output from settling.

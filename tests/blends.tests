@@ -109,6 +109,13 @@ test "three machines that start together are recovered from noisy sensors" {
   )
 }
 
+test "machines that start late are recovered, though the sensors' noise fills most of the time" {
+  var rng = random.new(1)
+  machines = only_while(workshop.machines(0, length), at => at >= 6000)
+  channels = with_noise(workshop.heard(machines), 0.02, edit rng)
+  check_recovered(machines, workshop.separated(channels))
+}
+
 test "two motors that knock are told apart" {
   motors = [knocking(motor(0.83), 13.0, 997), knocking(motor(0.47), 13.0, 1009)]
   check_told_apart(motors, [[0.49, 0.817], [0.815, 0.326]])
@@ -142,6 +149,35 @@ test "hum and a harmonic of any phase are recovered" {
   check_recovered(tones, separated(tones))
 }
 
+// Timing alone would get the next three wrong, since the machines follow one another more closely
+// than some blends of them do.
+
+test "two pumps that take turns are recovered" {
+  (on_for, period) = each((1, 6), (2, 10), (10, 110), (100, 1000))
+  pumps = [0, period / 2].map(delay => {
+    List.filled_by(3000, at => if (at + delay) % period < on_for { 1.0 } else { 0.0 })
+  })
+
+  check_recovered(pumps, separated(pumps))
+}
+
+test "two motors of one speed that take turns are recovered" {
+  period = each(20, 110, 1000)
+  motors = [0, period / 2].flat_map(delay => {
+    only_while([motor(0.83, 3000)], at => (at + delay) % period < period / 10)
+  })
+
+  check_recovered(motors, separated(motors))
+}
+
+test "a hiss and its echo are recovered" {
+  var rng = random.new(1)
+  hiss = List.filled_by(3000, _ => rng.float())
+  delay = each(1, 2, 34)
+  machines = [hiss, hiss[delay..] + hiss[..delay]]
+  check_recovered(machines, separated(machines))
+}
+
 // The rest draw machines of each kind, and any sensors. Drawn numbers lean toward the ends of their
 // ranges, and the hard cases are in the middle, so the seed chooses those.
 
@@ -154,8 +190,10 @@ fn any_motors(count: Size, edit rng: random.Rng) -> Rows {
   slowest[..count].map(speed => motor(speed + 0.4 * rng.float(), 4000))
 }
 
+// Two restarts keep these quick, and both have to find a source.
 fn heard_anyhow(machines: Rows, edit rng: random.Rng) -> Separation {
-  unmix.separate(mix(bell_shaped(edit rng, machines.size + 1, machines.size), machines), edit rng)
+  channels = mix(bell_shaped(edit rng, machines.size + 1, machines.size), machines)
+  unmix.separate(channels, edit rng, unmix.Options { restarts: 2 })
 }
 
 test "any motors that run only together are recovered" (seed: u32, count: Several) {
@@ -189,5 +227,8 @@ test "any tones that repeat together within a few samples are recovered" (
   var multiples = List.filled_by((period - 1) / 2, at => at + 1)
   rng.shuffle(edit multiples)
   tones = multiples[..count].map(multiple => tone(multiple, period, tau * rng.float(), 2000))
-  check_recovered(tones, heard_anyhow(tones, edit rng))
+  signals = reliable_signals(heard_anyhow(tones, edit rng))
+
+  // A trace of a third tone can hide a slight blend of two that are close in pitch.
+  expect tones.all(each => has_signal(signals, each, if count == 2 { 0.99 } else { 0.97 }))
 }
