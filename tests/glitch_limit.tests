@@ -59,6 +59,23 @@ test "a channel's units don't decide what's a glitch" {
   expect limited(channels, 8.0).glitches == [500, 4000]
 }
 
+fn with_stuck_sensor(blip: F64) -> Rows {
+  first_recording() + [List.filled_by(8000, at => if at % 100 == 0 { blip } else { 0.3 })]
+}
+
+test "a stuck sensor whose last digit varies has no glitches" {
+  channels = with_stuck_sensor(0.1 + 0.2)
+  separation = limited(channels, 8.0)
+  expect separation.glitches == [] and separation == separated(channels)
+}
+
+test "a stuck sensor's real glitches are still listed" {
+  var channels = with_stuck_sensor(0.1 + 0.2)
+  channels[3][550] = 300.0
+  expect limited(channels, 8.0).glitches == [550]
+  expect limited(with_stuck_sensor(0.3 + 1e-9), 8.0).glitches == List.filled_by(80, at => 100 * at)
+}
+
 test "a recording with nothing left to learn from is refused" {
   channels = List.filled_by(16, own => List.filled_by(16, at => if at == own { 1.0 } else { 0.0 }))
   expect limited(channels, 3.0) fails :all_glitches
