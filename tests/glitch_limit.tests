@@ -153,3 +153,32 @@ test "finding glitches is like skipping them by hand" (
   shorter = unmix.separate(cut(channels, skipped), edit cut_rng, Options { ..options, skipped: [] })
   expect separation.fit() == shorter.fit() and separation.discarded == shorter.discarded
 }
+
+type Level = F64 where -1e299 <= it <= 1e299
+
+// It's stuck at one level, and now and then off by up to 8 steps of the last digit.
+fn rounded_sensor(level: F64, size: Size, edit rng: random.Rng) -> List<F64> {
+  rarity = 1 + rng.below(size)
+  List.filled_by(size, _ => {
+    var sample = level
+    toward = if rng.chance(0.5) { F64.infinity() } else { -F64.infinity() }
+    if rng.below(rarity) == 0 {
+      for _ in 0..=rng.below(8) { sample = sample.nextafter(toward) }
+    }
+
+    sample
+  })
+}
+
+test "rounding never makes a glitch, even once a real one is taken out" (seed: u32, level: Level) {
+  var rng = random.new(seed)
+  var others = bell_shaped(edit rng, 1, 60), stuck = rounded_sensor(level, 60, edit rng)
+  if each(false, true) {
+    spoiled = rng.below(60)
+    others[0][spoiled] = 1000.0
+    stuck[spoiled] = 1e300
+  }
+
+  options = Options { restarts: 1, max_iterations: 1, glitch_limit: each(3.0, 5.0) }
+  expect separated(others + [stuck], options).glitches == separated(others, options).glitches
+}
