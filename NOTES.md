@@ -16,6 +16,7 @@ None.
 10. Saved bytes that are cut short, have anything added or have any one byte changed are refused. Reading never crashes, whatever the bytes.
 11. With a glitch limit, what's learned is exactly what I'd get, from the same seed, by skipping the listed moments myself.
 12. With no glitch limit, none is looked for or listed, so that option changes no answer and costs no time.
+13. Rounding alone never makes a glitch.
 
 ## Other rules
 - The user's random numbers are a seeded generator, a `random.Rng`.
@@ -34,7 +35,7 @@ None.
 - A channel keeps its mean whichever sources are left out. Naming a source twice leaves it out once.
 - An empty stretch may be anywhere from the first sample to just after the last, and is refused beyond those. Of several bad stretches, the reason names the first. One that's both backward and outside is called backward.
 - Skipped stretches are taken out before glitches are looked for, as rule 9 needs. So a skipped moment counts in no mean or deviation, and is never listed as a glitch.
-- For glitches, a channel is flat only if the samples that are left are all equal. Every other channel is judged, even one that adds no source because it's a copy or varies only in its last digit.
+- In each round that looks for glitches, a channel is flat if the samples that are left vary only by rounding, which goes by their own peak. Every other channel is judged, even one that adds no source because it's a copy.
 - The rounds that look for glitches have no upper limit, and each reads all the moments that are left.
 - A skipped sample or a glitch that's too far from the learned ones is only refused after learning, so that refusal has used the random numbers.
 - A fit makes its signals from the channels that were counted as independent. So a copied or summed channel has no effect on them, like a flat one, and may hold any sample within ±1e300. If it stops following the others, the difference is all in its own `discarded`.

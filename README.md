@@ -99,7 +99,7 @@ Pass options as in `unmix.Options { restarts: 20, max_sources: 3 }`. Their types
 | `glitch_limit` | None | How many standard deviations a sample may be from its channel's mean. It's a finite number, 3 or more, which `unmix.GlitchLimit.of(x)` checks. |
 
 ## Finding glitches
-With `unmix.Options { glitch_limit: 8.0 }`, a moment is a glitch if its sample in any channel is more than 8 standard deviations from that channel's mean. The variance divides by the number of samples. A huge glitch can hide a smaller one, so the moments that are left are judged again, by their own means and deviations, until a round finds none. A flat channel has no glitches, a channel's units don't matter, and rounding may decide a sample that's within a billionth of the limit.
+With `unmix.Options { glitch_limit: 8.0 }`, a moment is a glitch if its sample in any channel is more than 8 standard deviations from that channel's mean. The variance divides by the number of samples. A huge glitch can hide a smaller one, so the moments that are left are judged again, by their own means and deviations, until a round finds none. In each round, a channel is flat and has no glitches if the samples that are left vary only by rounding: their deviation is at most 16 steps of the last digit of their peak. That's the limit that keeps a channel from giving a source. Away from it, a channel's units don't matter. Rounding may decide a sample that's within a billionth of the glitch limit.
 
 Glitches are treated as if you had skipped them: they aren't learned from, and the signals and rebuilt channels still cover them. If that leaves nothing to learn from, `separate` fails with `all_glitches`. The stretches that you skip yourself are taken out first, so they aren't judged, don't count toward a mean or a deviation, and aren't listed.
 
@@ -161,7 +161,7 @@ The rules are:
 - A fit gives its own recording the same signals and rebuilt channels again, for samples of any size. Given new samples that are made from its weights, it finds the signals that made them, and leaving one out removes that and nothing else. A flat channel has no effect, and is rebuilt as its mean.
 - For new samples, `discarded` is what's missing from the rebuilt channels. With a source for each channel, that's within 1e-12 of the channel's learned peak, times the largest signal if that's over 1.
 - New samples of any size, and fits with forged bytes, give finite answers or a refusal. A moment is too far whether it comes alone or with others. A byte that's inserted anywhere in a saved fit is noticed.
-- The glitches agree with a model that works in exact whole numbers, in any units and with any offset, and change within a billionth of the limit. With them, the signals and rebuilt channels are exactly those from skipping by hand.
+- The glitches agree with a model that works in exact whole numbers, in any units and with any offset, and change within a billionth of the limit. A channel that varies only by rounding has none, even if that's so only once a real glitch is out. With them, the signals and rebuilt channels are exactly those from skipping by hand.
 - Known sources and their weights are recovered, in the same order and with the same signs from any seed tried, even when they're exactly as strong as each other. NOTES.md says when a seed can still matter.
 - On/off machines are recovered whether they run 5% of the time or 95%, and so is a pure tone at 1/2, 3/2, 2 or 3 times the hum's frequency.
 - Motors that vibrate as a sine, a square wave or a sawtooth are recovered and reliable, whether they run 10% of the time or 90%.

@@ -57,12 +57,13 @@ fn Residual.mean(self) -> F64 { @in_channel_units(@rough_mean + @removed.mean) }
 
 fn Residual.times_floor(self) -> F64 { root_mean_square(@samples) / @floor }
 
-// Returns how many standard deviations each sample is above the mean, or none if they're all equal.
-// The samples have to be finite, and there has to be one.
+// Returns how many standard deviations each sample is above the mean, or none if they vary only by
+// rounding. The samples have to be finite, and there has to be one.
 pub fn standardized(channel: [F64]) -> List<F64>? {
-  var samples = Residual(channel, noise_floor: 0.0).samples
+  residual = Residual(channel, noise_floor: 0.0)
+  var samples = residual.samples
   deviation = root_mean_square(samples)
-  if deviation == 0.0 { return none }
+  if deviation <= residual.floor { return none }
   for edit sample in samples { sample /= deviation }
   samples
 }
