@@ -17,6 +17,7 @@ None.
 11. With a glitch limit, what's learned is exactly what I'd get, from the same seed, by skipping the listed moments myself.
 12. With no glitch limit, none is looked for or listed, so that option changes no answer and costs no time.
 13. Rounding alone never makes a glitch.
+14. A channel that a fit doesn't list never changes its signals, to the last digit.
 
 ## Other rules
 - The user's random numbers are a seeded generator, a `random.Rng`.
@@ -38,6 +39,6 @@ None.
 - In each round that looks for glitches, a channel is flat if the samples that are left vary only by rounding, which goes by their own peak. Every other channel is judged, even one that adds no source because it's a copy.
 - The rounds that look for glitches have no upper limit, and each reads all the moments that are left.
 - A skipped sample or a glitch that's too far from the learned ones is only refused after learning, so that refusal has used the random numbers.
-- A fit makes its signals from the channels that were counted as independent. So a copied or summed channel has no effect on them, like a flat one, and may hold any sample within ±1e300. If it stops following the others, the difference is all in its own `discarded`.
+- A fit reads the channels that were counted as independent. One that it doesn't read may hold any sample within ±1e300.
 - A channel that varied only by rounding keeps its weights, which are as small as that rounding. So a fit rebuilds it as its mean plus those times the signals. One that never varied is rebuilt as exactly its mean.
-- A saved fit's checksum is against accidents. Bytes that were forged with a right one are read if they have a fit's shape and its numbers are in range, and their order, signs and ratings are taken on trust.
+- A saved fit's checksum is against accidents. Bytes that were forged with a right one are read if they have a fit's shape and its numbers are in range, and their count of independent channels, order, signs and ratings are taken on trust.

@@ -114,12 +114,15 @@ Glitches are treated as if you had skipped them: they aren't learned from, and t
 |-|-|
 | `independent_channels`, `means` | The separation's. |
 | `sources` | A `LearnedSource` for each of the separation's, in order. It has all that a `Source` has but the signal. |
+| `channels_read()` | The channels that its signals are made from, counted from 0, in order and once each. There's one for each independent channel, however few sources are kept. |
 | `apply(channels)` | A `Separation` of new samples from the same sensors, from one moment up. Its signals, `without` and `discarded` are for those samples, and the rest is as it was learned, except that it looks for no glitches and lists none. It fails with an `InputError` for bad channels as `separate` does, for the wrong number of them, and for a sample that's too far. |
 | `to_bytes()` | Bytes to store. Their size doesn't grow with the recording, and is under 9,000 for 16 channels with the default options. |
 | `Fit.from_bytes(saved)` | The fit again. It fails with a `ReadError`, which is `wrong_size`, `damaged`, or `not_a_fit` if intact bytes hold something else. |
 
 - **The tolerance.** Given the recording that it came from, a fit gives that separation's signals and rebuilt channels exactly. The tolerance is 0.
 - **Too far.** Take the size of each signal at one moment, multiply it by its source's largest weight if that's over 1, and add them up. If that's over 1e307 (`max_load`), the samples are refused with `too_far`, which names the moment. So are they if a component that `max_sources` dropped would overflow, at about 1e308 times its learned size.
+- **Which channels matter.** A channel that isn't in `channels_read()` has no effect on any signal. If it alone changes, only its own `discarded` does. The samples can't show which of two sensors and their sum is the sum, so a fit may read the sum and leave out a sensor. Look at the list before you stop logging a channel.
+- **A faulty sensor.** A fault in a listed channel reaches the signals, and can show up in other channels, both in what's rebuilt and in what's discarded. So the channel whose `discarded` grows may be a good one.
 - **Noticing a change.** `discarded` grows when the sensors hear something that the learned sources can't make. That takes more channels than sources. With a source for each channel, everything is retained, and a change shows only in the signals.
 
 ## Getting good results

@@ -96,6 +96,14 @@ pub fn Separation.fit(self) -> Fit {
   }
 }
 
+// The channels that the signals are made from, counted from 0. No other has any effect on them.
+pub fn Fit.channels_read(self) -> List<Size> {
+  claim stretches.are_in_order(result)
+  claim every channel in result { channel < @means.size }
+
+  @recipe.channels_read(@means.size)
+}
+
 // Separates new samples from the same sensors, in the same order, and learns nothing from them.
 // Only the result's signals, `discarded` and `sample_count` are about these samples. No glitches
 // are looked for.

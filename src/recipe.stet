@@ -5,6 +5,7 @@
 // where the channels have large offsets or are almost copies.
 
 import ./matrix { Matrix, column_of, weighted_sum }
+import ./stretches { are_in_order }
 
 pub type Exponent = Int where -1074 <= it <= 1024
 
@@ -30,6 +31,16 @@ pub data Recipe {
 }
 
 pub fn Recipe.signal_count(self) -> Size { @strongest?.size else @steps.size }
+
+// Which of this many channels the steps read.
+pub fn Recipe.channels_read(self, channel_count: Size) -> List<Size> {
+  claim are_in_order(result)
+  claim every channel in result { channel < channel_count }
+  claim every step in @steps { step.channel >= channel_count or result.has(step.channel) }
+
+  all: List<Size> = List.filled_by(channel_count, channel => channel)
+  all.filter(channel => @steps.any(step => step.channel == channel))
+}
 
 // Whether it can be followed for this many channels. One that was read from bytes may be anything.
 pub fn Recipe.suits(self, channel_count: Size) -> Bool {

@@ -1,7 +1,10 @@
 // Checks from outside the package what a fit does with new samples.
 
+import random
 import unmix
-import ../src/helpers { Rows, are_near, correlation, distance, mean, rows_are_near }
+import ../src/helpers {
+  Rows, are_near, bell_shaped, correlation, distance, mean, mix, rows_are_near,
+}
 import ./workshop { first_recording, heard, later_machines, machines, separated, signals_of }
 
 test "a fit holds what its separation learned, and gives it the same samples again" {
@@ -52,6 +55,72 @@ test "a channel that was flat may hold any sample, whatever its level was" {
   later = fit.apply([[sample], [5.0]])
   expect signals_of(later) == [[3.0]] and later.without([]) == [[level], [5.0]]
   expect later.discarded == [(sample - level).abs(), 0.0]
+}
+
+fn pair_and_sum() -> Rows {
+  pair = mix([[0.5, 3.0], [0.8, -2.0]], machines(0, 2000)[..2])
+  pair + mix([[1.0, 1.0]], pair)
+}
+
+test "a fit lists the channels that it reads, also after saving, however few sources it keeps" {
+  fit = separated(pair_and_sum(), unmix.Options { max_sources: each(1, 2) }).fit()
+  expect fit.channels_read() == [0, 2]
+  expect unmix.Fit.from_bytes(fit.to_bytes()).channels_read() == [0, 2]
+}
+
+test "a fit reads no flat or copied channel" {
+  expect separated([[1.0, 3.0, 1.0, 3.0], [7.0; 4], [2.0, 6.0, 2.0, 6.0]]).fit().channels_read()
+    == [0]
+  expect separated([[7.0; 4]]).fit().channels_read() == []
+  expect separated(first_recording()).fit().channels_read() == [0, 1, 2]
+}
+
+test "a channel that isn't listed may stop, and only its own discarded part shows it" {
+  var channels = pair_and_sum()
+  separation = separated(channels)
+  channels[1].fill(0.0)
+  later = separation.fit().apply(channels)
+  expect signals_of(later) == signals_of(separation)
+  expect later.discarded[1].is_near(1.315, 0.001)
+  expect later.discarded[0] < 1e-12 and later.discarded[2] < 1e-12
+}
+
+// README.md warns of this.
+test "a fault in a listed channel reaches the signals, and shows in another channel" {
+  var channels = pair_and_sum()
+  separation = separated(channels)
+  channels[2].fill(0.0)
+  later = separation.fit().apply(channels)
+  expect signals_of(later) != signals_of(separation)
+  expect later.discarded[1] > 1.0 and distance(later.without([])[1], channels[1]) > 1.0
+}
+
+type Few = Int where 1 <= it <= 5
+
+test "a channel changes the signals just if it's listed" (
+  seed: u32,
+  sources: Few,
+  sensors: Few,
+  max_sources: Few?,
+) {
+  var rng = random.new(seed)
+  channels = mix(bell_shaped(edit rng, sensors, sources), bell_shaped(edit rng, sources, 20))
+  fit = separated(channels, unmix.Options { restarts: 1, max_iterations: 5, max_sources }).fit()
+  expect fit.channels_read().size == min(sources, sensors) and fit.channels_read().is_sorted()
+
+  before = fit.apply(channels)
+  for channel in 0..sensors {
+    var changed = copy channels
+    changed[channel].fill([0.0, 1e9, -1e200][rng.below(3)])
+    after = fit.apply(changed)
+    expect (signals_of(after) != signals_of(before)) == fit.channels_read().has(channel)
+    if fit.channels_read().has(channel) { continue }
+
+    expect after.without([]) == before.without([])
+    for at, missing in after.discarded {
+      expect (missing != before.discarded[at]) == (at == channel)
+    }
+  }
 }
 
 test "a fit with no sources retains only its means" {
@@ -125,7 +194,7 @@ test "a component that max_sources drops is refused only if it overflows" {
 // The channels were almost copies, so a difference between them is a huge amount of both sources.
 test "a sample whose signals are finite is refused if a rebuilt channel could overflow" {
   (a, b) = ([1.0, -1.0, 1.0, -1.0], [1.0, 1.0, -1.0, -1.0])
-  channels = helpers.mix([[1e299, 1e299], [1e299, 1.00000001e299]], [a, b])
+  channels = mix([[1e299, 1e299], [1e299, 1.00000001e299]], [a, b])
   fit = separated(channels, unmix.Options { noise_floor: 1e-9 }).fit()
   expect fit.apply([[0.0, 1e300], [0.0, -1e300]]) fails :too_far(1)
   expect fit.apply([[1e298], [-1e298]]).without([0]).all(samples => samples[0].is_finite())

@@ -25,6 +25,7 @@ test "a fit that an earlier run saved can still be used" {
   saved = codec.from_hex(first_format.join("")) else panic("it's hexadecimal")
   fit = Fit.from_bytes(saved)
   expect fit.means == [2.0, 7.0] and fit.sources.map(source => source.weights) == [[1.0, 0.0]]
+  expect fit.channels_read() == [0]
   expect fit.sources[0].is_reliable and fit.sources[0].matches == [1.0, 1.0]
   expect signals_of(fit.apply([[2.0, 5.0, -1.0], [7.0, 9.0, 7.0]])) == [[0.0, 3.0, -3.0]]
 }
