@@ -153,6 +153,7 @@ The rules are:
 - **Glitches.** From the same seed, a glitch limit gives exactly the fit and the `discarded` that you get with no limit by skipping the listed moments too. The list is in order, has no repeats, and holds only moments of your recording that you didn't skip. It's empty with no limit, and from `apply`. The search always ends. That it finds every glitch, and nothing else, is only tested.
 - **Fits.** A fit has its separation's count, means, weights, strengths, matches, scores and ratings, in the same order, and `apply` passes them on unchanged.
 - **Blocks.** A fit gives a moment the same signals and cleaned samples, to the last bit, however you split the recording into blocks.
+- **Channels read.** A fit's list is in order, has no repeats, and holds only its own channels. Whatever is in a channel that isn't listed, `apply` gives the same signals, to the last bit. That there's one for each independent channel, and that an unlisted one changes only its own `discarded`, is only tested.
 - **Saving.** A saved fit reads back exactly. Its bytes are refused if they're cut short, have anything added at the end, or have any one byte changed. Reading never panics or loops forever, whatever the bytes. That a fit saved by an earlier version still reads is only tested.
 - **Refusals.** `separate`, `apply` and `without` refuse bad channels, bad stretches, too few restarts and bad indexes, as described above. If glitches take all the moments that you didn't skip, `separate` fails with `all_glitches`. The only other refusal is `too_far`, which `separate` never gives unless it skips a sample or finds a glitch. Which reason you get for bad input is only tested.
 

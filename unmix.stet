@@ -3,7 +3,13 @@
 
 pub module
 
-part fit, proofs/blocks, proofs/glitch_limit, proofs/saving, proofs/skipping, proofs/without
+part fit
+part proofs/blocks
+part proofs/glitch_limit
+part proofs/saving
+part proofs/skipping
+part proofs/unread
+part proofs/without
 
 import bytes { Bytes }
 import math
