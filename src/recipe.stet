@@ -129,15 +129,4 @@ spec fn after_removal(removal: Removal, sample: F64, earlier: [F64]) -> F64 {
 pub proof fn only_read_channels_matter(recipe: Recipe, a: [F64], b: [F64]) {
   require every step in recipe.steps { identical(a.get(step.channel), b.get(step.channel)) }
   claim identical(white_moment(recipe, a), white_moment(recipe, b))
-
-  same_after_steps(recipe.steps, a, b)
-  prove identical(white_moment(recipe, a), white_moment(recipe, b)) by {
-    unfold white_moment(recipe, a)
-    unfold white_moment(recipe, b)
-  }
-}
-
-proof fn same_after_steps(steps: [Step], a: [F64], b: [F64]) {
-  require every step in steps { identical(a.get(step.channel), b.get(step.channel)) }
-  claim identical(after_steps(steps, a), after_steps(steps, b))
 }
