@@ -11,7 +11,8 @@ import ./fast_ica { Output, converged_turn, settled_turn }
 import ./matrix { Matrix }
 import ./timing { Timing, faint_link }
 
-// Real blends come apart in well under this many sweeps. The limit is for links that came by chance.
+// Real blends come apart in well under this many sweeps. The limit is for links that came by
+// chance.
 const max_sweeps = 15
 
 // A turn has to leave at most this much of the link. One that came by chance, or from an echo,
