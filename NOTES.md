@@ -18,13 +18,15 @@ None.
 12. With no glitch limit, none is looked for or listed, so that option changes no answer and costs no time.
 13. Rounding alone never makes a glitch.
 14. A channel that a fit doesn't list never changes its signals, to the last digit.
+15. Two tones that start together, two motors that knock, and hum with a harmonic are recovered from any seed, and no blend of them is called reliable.
 
 ## Other rules
 - The user's random numbers are a seeded generator, a `random.Rng`.
 - The cutoff for being noise-like goes by the number of sources that are returned, after `max_sources`. Every noise-like source counts against another, whether or not it recurs.
 - Being noise-like affects only `is_reliable`. Such a source keeps its matches and recurrences, and takes its usual part in the order and in rebuilding.
 - The sources all come from one restart: the one whose outputs recur most often in all of them. That restart counts among a source's recurrences, if its output settled there and `min_correlation` isn't within rounding of 1.
-- An output that's still turning by more than 0.01 radians a step when its restart ends hasn't settled, and matches nothing. That lowers the rating, and isn't a failure.
+- An output that's still turning by more than 0.01 radians a step when its restart ends hasn't settled, and matches nothing. That lowers the rating, and isn't a failure. For outputs that are turned by their timing, the last of those steps is the one that counts.
+- The order of the samples can change what's learned. Their timing is judged once skipped stretches and glitches are cut out, as rules 9 and 11 need, and as if the recording wrapped around.
 - Weights within a millionth of the largest tie with it, and the first of them is the positive one.
 - A source's strength is the greatest length of weights, among all the sources, that's within a millionth of its own. Of sources that are equally strong, the first is the one with the larger sum of `weights[i] / (i + π)`.
 - The order and signs follow from the weights that were found. If a recording is too short or noisy to fix those to a millionth, the seed can decide between two that are almost tied.

@@ -1,5 +1,5 @@
 # unmix
-A Stet package that recovers independent signals from several mixtures of them, by FastICA. If some sensors each hear a different blend of a motor, a pump and electrical hum, it gives you those three, says how much of each is in each sensor, and rebuilds the channels without the ones that you don't want. It runs from several random starts, and rates each source by how often it recurs and how unlike noise it is. You can learn your sensors once, from the good stretches of a recording, and keep that to clean any other. Name the bad stretches yourself, or have it find the glitches.
+A Stet package that recovers independent signals from several mixtures of them, by FastICA and a check of their timing. If some sensors each hear a different blend of a motor, a pump and electrical hum, it gives you those three, says how much of each is in each sensor, and rebuilds the channels without the ones that you don't want. It runs from several random starts, and rates each source by how often it recurs and how unlike noise it is. You can learn your sensors once, from the good stretches of a recording, and keep that to clean any other. Name the bad stretches yourself, or have it find the glitches.
 
 Add it to your program with `stet add PATH_TO_THIS_FOLDER local/unmix`.
 
@@ -94,7 +94,7 @@ Pass options as in `unmix.Options { restarts: 20, max_sources: 3 }`. Their types
 | `min_correlation` | 0.95 | How close a match counts as finding it, from 0.71 to under 1. |
 | `max_sources` | No limit | How many of the strongest principal components are retained. It compares the channels in their own units. |
 | `noise_floor` | 1e-6 | The fraction of a channel's standard deviation that the channels already counted must leave unexplained, for it to be independent. It's from 1e-9 to under 1. |
-| `max_iterations` | 200 | The most iterations in a restart, and again if it has to escape from blends of sources. |
+| `max_iterations` | 200 | The most iterations in a restart, and again for each of its two ways to escape from blends of sources. |
 | `skipped` | None | Stretches to keep out of the learning, each as its first sample and the one after its last, counted from 0. They may overlap, be empty and come in any order. All that's learned is as if you had cut them out, and within them, the signals are what the fit gives. |
 | `glitch_limit` | None | How many standard deviations a sample may be from its channel's mean. It's a finite number, 3 or more, which `unmix.GlitchLimit.of(x)` checks. |
 
@@ -131,7 +131,14 @@ Glitches are treated as if you had skipped them: they aren't learned from, and t
 - No method of this kind can tell two bell-shaped sources apart, though every restart sees the same samples, so a chance pattern in them can recur. So if two or more sources are noise-like, none of those is reliable. A lone one, such as the rush of a fan beside two machines, is fixed by the others, and can be. Noise-like sources are still returned, ordered and used in rebuilding.
 - In a short recording, a real source may be noise-like, since its score grows with the square root of its length. One whose shape matches a bell's in all three of the score's ways is noise-like at any length.
 - The score takes the samples to be independent, so noise that varies slowly may not be noise-like, and may be called reliable. So may noise with only a few samples for each channel.
-- Sources that run in step, such as a tone and its harmonics, aren't independent. Two tones are told apart, but with more, or with other shapes, they may be rated unreliable or come back as reliable blends.
+- Keep the samples in their order. By its values alone, a blend can look more like a machine than the machines do, if they start together, knock, surge or run in step. So each restart ends by checking whether its outputs follow one another in time, which tells such machines apart if they differ in pitch or rhythm.
+
+**What can still come back as a reliable blend.** Reliable means that the restarts agree, and they can agree on a blend. Nothing warns you of these:
+- **Machines that are correlated,** since the sources never are. Those include on/off pumps that start together, or that take turns and each run over a fifth of the time, and motors of one speed whose spells overlap.
+- **Machines that start together, knock or surge, and don't differ in pitch or rhythm,** such as two hisses that start together, or a hiss that knocks beside a fan.
+- **Some other machines that start together:** those that vibrate as square waves, and those that run only briefly, or barely above the sensors' noise. Skip the quiet stretches to cure that.
+- **Sources in step that aren't two tones.** Hum and one harmonic are told apart, unless the sensors are very noisy. With more tones, or with other shapes, there may be blends. Machines that repeat together within a few samples can also be taken for the tones that they're made of.
+- **Any machines in a short recording,** where they can be correlated by chance.
 
 The restarts share the cores. On four cores with the default options, learning from 16 channels of 100,000 samples takes about 1 second, 16 of a million about 10, and 64 of 100,000 about 30. On one core, a fit cleans those in about 0.03, 0.4 and 0.4 seconds. bench/main.stet measures that. A glitch limit adds about 0.04 seconds a round for 16 channels of a million. There are usually a few rounds, but a sound that dies away into perfect silence can take a thousand or more.
 
@@ -169,6 +176,10 @@ The rules are:
 - Known sources and their weights are recovered, in the same order and with the same signs from any seed tried, even when they're exactly as strong as each other. NOTES.md says when a seed can still matter.
 - On/off machines are recovered whether they run 5% of the time or 95%, and so is a pure tone at 1/2, 3/2, 2 or 3 times the hum's frequency.
 - Motors that vibrate as a sine, a square wave or a sawtooth are recovered and reliable, whether they run 10% of the time or 90%.
+- Two or three tones that start together, or keep starting and stopping together, are recovered if they run a tenth of the time or more. So are a tone, a sawtooth and a pump that start together late, with noisy sensors.
+- Motors that knock or surge are told from each other and from a fan. At a few sizes of knock the motor is itself noise-like, and then neither it nor the fan is reliable. No size that was tried gives a reliable blend.
+- Hum and a harmonic are recovered at any phase, even if they repeat together within a few samples.
+- Pumps or motors that take turns, and a hiss and its echo, are recovered, though they follow one another in time.
 - Of 400 outputs of white noise, in 2, 4 or 8 channels of 2,000 samples, at most 4 are reliable. Where noisy sensors hear fewer machines, the machines are reliable and the spare sources are noise-like.
 - `max_sources` keeps the strongest components, for channels whose units are up to 1e140 apart.
 - Flat, copied and summed channels add no source, and the count agrees with an exact rank on small whole numbers. It changes at `noise_floor` and at the limit of rounding, and away from that limit it doesn't depend on a channel's units.
