@@ -149,7 +149,28 @@ test "hum and a harmonic of any phase are recovered" {
   check_recovered(tones, separated(tones))
 }
 
-// Timing alone would get the next three wrong, since the machines follow one another more closely
+// README.md warns of this.
+test "hum that reaches each sensor at its own phase is two sources, and both have to go" {
+  sawtooth = workshop.machines(0, length)[1]
+  wanted = mix([[1.0], [0.5], [-1.0]], [sawtooth])
+  channels = List.filled_by(3, sensor => {
+    List.filled_by(length, at => wanted[sensor][at] + (0.31 * F64(at) + F64(sensor)).sin())
+  })
+
+  separation = workshop.separated(channels)
+  expect separation.sources.size == 3 and separation.sources[0].is_reliable
+  expect correlation(separation.sources[0].signal, sawtooth).abs() >= 0.99
+  expect worst_distance(separation.without([1, 2]), wanted) <= 0.02
+  expect worst_distance(separation.without([each(1, 2)]), wanted) > 0.3
+}
+
+// How far apart the furthest pair of channels is, once each has its mean taken off.
+fn worst_distance(a: Rows, b: Rows) -> F64 {
+  distances = List.filled_by(a.size, at => distance(centered(a[at]), centered(b[at])))
+  distances.max() else panic("there are channels")
+}
+
+// Timing alone would get the next five wrong, since the machines follow one another more closely
 // than some blends of them do.
 
 test "two pumps that take turns are recovered" {
@@ -161,6 +182,17 @@ test "two pumps that take turns are recovered" {
   check_recovered(pumps, separated(pumps))
 }
 
+// Outputs that are stopped early haven't settled, and mustn't be taken to be circling a source.
+test "two pumps that take turns aren't reliable if the restarts are cut short" {
+  pumps = [0, 500].map(delay => {
+    List.filled_by(3000, at => if (at + delay) % 1000 < 100 { 1.0 } else { 0.0 })
+  })
+
+  options = unmix.Options { max_iterations: each(2, 3) }
+  sources = workshop.separated(mix(two_sensors, pumps), options).sources
+  expect sources.size == 2 and sources.all(source => not source.is_reliable)
+}
+
 test "two motors of one speed that take turns are recovered" {
   period = each(20, 110, 1000)
   motors = [0, period / 2].flat_map(delay => {
@@ -168,6 +200,16 @@ test "two motors of one speed that take turns are recovered" {
   })
 
   check_recovered(motors, separated(motors))
+}
+
+// They're loud together, as blends of machines that start together are, but their link is weaker.
+test "two motors of one speed whose spells overlap are recovered" {
+  motors = [(300, 1000), (390, 1300)].flat_map(((on_for, period)) => {
+    only_while([motor(0.83)], at => at % period < on_for)
+  })
+
+  signals = reliable_signals(separated(motors))
+  expect motors.all(each => has_signal(signals, each, 0.98))
 }
 
 test "a hiss and its echo are recovered" {

@@ -68,6 +68,14 @@ test "a fit lists the channels that it reads, also after saving, however few sou
   expect unmix.Fit.from_bytes(fit.to_bytes()).channels_read() == [0, 2]
 }
 
+test "a fit lists a late channel among many copies, also after saving" {
+  truth = machines(0, 8000)
+  sensors: Rows = List.filled_by(12, at => if at == 9 { [0.0, 1.0] } else { [F64(at + 1), 0.0] })
+  fit = separated(mix(sensors, truth[..2])).fit()
+  used = each(fit, unmix.Fit.from_bytes(fit.to_bytes()))
+  expect used.sources.size == 2 and used.channels_read() == [0, 9]
+}
+
 test "a fit reads no flat or copied channel" {
   expect separated([[1.0, 3.0, 1.0, 3.0], [7.0; 4], [2.0, 6.0, 2.0, 6.0]]).fit().channels_read()
     == [0]

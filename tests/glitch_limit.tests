@@ -2,8 +2,10 @@
 
 import random
 import unmix { GlitchLimit, Options, Separation, Stretch }
-import ../src/helpers { Rows, bell_shaped, correlation, rows_are_near }
-import ./workshop { cut, first_recording, machines, separated, signals_of, with_glitches }
+import ../src/helpers { Rows, are_near, bell_shaped, correlation, rows_are_near }
+import ./workshop {
+  cut, first_recording, heard, machines, separated, signals_of, with_glitches, with_spare_sensor,
+}
 
 fn limited(channels: Rows, limit: GlitchLimit, skipped: List<Stretch> = []) -> Separation {
   separated(channels, Options { glitch_limit: limit, skipped })
@@ -37,6 +39,21 @@ test "a huge glitch doesn't hide a smaller one" {
   var channels = with_glitches(300.0)
   channels[1][6000] += 3_000_000.0
   expect limited(channels, 8.0).glitches == [500, 4000, 6000]
+}
+
+test "a glitch is found in the last of many channels, however few sources are kept" {
+  var channels = List.filled_by(24, channel => {
+    List.filled_by(500, at => (0.1 * F64(channel + 1) * F64(at)).sin())
+  })
+
+  channels[23][77] += 50.0
+  expect separated(channels, Options { glitch_limit: 8.0, max_sources: 1 }).glitches == [77]
+}
+
+test "glitches of very different sizes are found at both ends of a long recording" {
+  var channels = heard(machines(0, 100_000))
+  for (at, size) in [(0, -99.0), (9, 1e12), (99_999, 1e6)] { channels[0][at] += size }
+  expect separated(channels, Options { glitch_limit: 8.0, restarts: 1 }).glitches == [0, 9, 99_999]
 }
 
 test "a limit that finds nothing changes nothing" {
@@ -122,6 +139,19 @@ test "at a limit of 8, a machine that runs under 1/65 of the time is taken for g
   period = each(64, 66)
   pump = List.filled_by(3 * period, at => if at % period == 0 { 1.0 } else { 0.0 })
   expect limited([pump], 8.0).glitches.size == if period > 65 { 3 } else { 0 }
+}
+
+// README.md warns of this.
+test "a glitch can be rebuilt in a good channel, and what's discarded doesn't show it" {
+  var channels = with_spare_sensor()
+  channels[0][500] += 300.0
+  separation = limited(channels, 8.0)
+  expect separation.glitches == [500] and separation.fit().channels_read() == [0, 2, 3]
+
+  rebuilt = separation.without([]).map(samples => samples[500])
+  expect are_near(rebuilt, [299.16, 241.26, 0.29, -0.48], 0.01)
+  expect channels[1][500].is_near(-0.29, 0.01)
+  expect separation.discarded.all(missing => missing < 1e-12)
 }
 
 type Position = Int where 0 <= it <= 30

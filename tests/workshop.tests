@@ -20,6 +20,11 @@ pub fn heard(signals: Rows) -> Rows {
 
 pub fn first_recording() -> Rows { heard(machines(0, 8000)) }
 
+// The same, with a fourth sensor that adds no source.
+pub fn with_spare_sensor() -> Rows {
+  first_recording() + mix([[0.5, -0.7, 0.2]], machines(0, 8000))
+}
+
 // The pump has become three times as loud.
 pub fn later_machines() -> Rows { machines(8000, 12_000, [1.0, 1.0, 3.0]) }
 
