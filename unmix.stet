@@ -4,6 +4,10 @@
 pub module
 
 part fit
+part input
+part options
+part separation
+part source
 part proofs/blocks
 part proofs/glitch_limit
 part proofs/saving
@@ -25,213 +29,6 @@ import ./src/stretches
 import ./src/timing { Timing }
 import ./src/unblending
 import ./src/whitening { Whitened }
-
-// A rebuilt sample can exceed its channel's peak by the square root of the number of samples, and
-// this leaves room for that in an F64.
-pub const max_magnitude = 1e300
-
-pub type Positive = Int where it >= 1
-pub type MinCorrelation = stability.MinCorrelation
-pub type Stretch = stretches.Stretch
-pub type GlitchLimit = glitches.Limit
-
-// Below the lower limit, rounding errors in a long recording would count as sources.
-pub type NoiseFloor = F64 where 1e-9 <= it < 1.0
-
-pub data Options {
-  // How many times FastICA runs, each time from a random start.
-  restarts: Positive = 10,
-
-  // How many restarts have to find a reliable source. The default is four fifths of them, rounded
-  // up, and at least 2.
-  required_restarts: Positive? = none,
-
-  // How closely an output of a restart has to correlate with a source, to count as finding it.
-  min_correlation: MinCorrelation = 0.95,
-
-  // With more independent channels than this, only the strongest principal components are retained.
-  max_sources: Positive? = none,
-
-  // A channel is independent if those already counted leave more than this fraction of its standard
-  // deviation unexplained.
-  noise_floor: NoiseFloor = 1e-6,
-
-  // The most iterations in one restart. It gets as many again for each of its two ways to escape
-  // from blends of sources.
-  max_iterations: Positive = 200,
-
-  // Stretches to keep out of the learning, each as its first sample and the one after its last.
-  // They may overlap, be empty, and come in any order.
-  skipped: List<Stretch> = [],
-
-  // A moment is a glitch, and is kept out of the learning, if any channel is more than this many
-  // standard deviations from its mean there. Skipped stretches aren't judged, and don't count.
-  glitch_limit: GlitchLimit? = none,
-}
-
-// Channels, samples and stretches are numbered from 0.
-pub type InputError =
-  | no_samples
-  | uneven_channel(channel: Size)
-  | bad_sample(channel: Size, sample: Size)
-  | too_few_restarts
-  | backward_stretch(stretch: Size)
-  | stretch_outside(stretch: Size)
-  | all_skipped
-  | wrong_channel_count(expected: Size)
-  | too_far(sample: Size)
-  | all_glitches
-
-InputError is Shown {
-  fn text(self) -> Text {
-    match self {
-      :no_samples => "there are no samples to separate"
-      :uneven_channel(channel) => "channel {channel} isn't as long as channel 0"
-      :bad_sample(channel, sample) =>
-        "sample {sample} of channel {channel} isn't a number within ±{max_magnitude}"
-      :too_few_restarts => "required_restarts is more than restarts"
-      :backward_stretch(stretch) => "skipped stretch {stretch} ends before it starts"
-      :stretch_outside(stretch) => "skipped stretch {stretch} reaches outside the recording"
-      :all_skipped => "every sample is skipped, so there's nothing to learn from"
-      :wrong_channel_count(expected) =>
-        "the fit needs exactly {expected.with_noun("channel", "channels")}"
-      :too_far(sample) => "sample {sample} is so far from the learned ones that it could overflow"
-      :all_glitches => "every moment is a glitch or is skipped, so there's nothing to learn from"
-    }
-  }
-}
-
-pub type Source {
-  // It has mean 0 and variance 1 over the samples that were learned from.
-  pub signal: List<F64>,
-
-  // How much of the signal is in each channel, in that channel's units. The largest is positive.
-  pub weights: List<F64>,
-
-  // For each restart, the correlation between this source and the closest output that settled.
-  pub matches: List<F64>,
-
-  // How many of those matches reach min_correlation.
-  pub recurrences: Size,
-
-  // Whether its non_gaussianity() is at most 2 plus twice the square root of the number of sources.
-  pub is_noise_like: Bool,
-
-  // Whether it recurs in the required number of restarts, and isn't one of several that are
-  // noise-like.
-  pub is_reliable: Bool,
-
-  // The last digits of a length vary with the random numbers, and mustn't decide the order. So
-  // sources whose weights' lengths tie all hold the greatest of those here.
-  tied_length: F64,
-
-  // The non-Gaussianity of the samples that were learned from.
-  score: F64,
-
-  // How much of each white signal is in this one.
-  direction: List<F64>,
-}
-
-Source is Equal
-
-// The length of the weights, to a millionth. Its square is the variance that the source adds to all
-// the channels.
-pub fn Source.strength(self) -> F64 { @tied_length }
-
-// The mean of the matches, which is 1 if every restart found exactly this source.
-pub fn Source.stability(self) -> F64 { mean_match(@matches) }
-
-fn mean_match(matches: [F64]) -> F64 { math.sum(matches) / F64(matches.size) }
-
-// How many standard errors the signal is from bell-shaped noise, if its samples are independent.
-// Being lopsided and resting at its mean each count a third as much as being flat or peaked. Every
-// restart sees the same samples, so a chance pattern in noise can recur, and this tells it from a
-// real source, whose score grows with its length.
-pub fn Source.non_gaussianity(self) -> F64 { @score }
-
-pub type Separation {
-  // The strongest comes first.
-  pub readonly sources: List<Source>,
-  pub readonly independent_channels: Size,
-  pub readonly means: List<F64>,
-
-  // For each channel, the root mean square of the part that wasn't retained. Skipped samples and
-  // glitches don't count.
-  pub readonly discarded: List<F64>,
-  pub readonly sample_count: Size,
-
-  // The moments that were beyond glitch_limit, by their places in the whole recording, in order.
-  pub readonly glitches: List<Size>,
-  recipe: Recipe,
-}
-  // A proof can't follow the numerics, so these are checked whenever a Separation is made.
-  where are_finite(means) and are_finite(discarded) and discarded.size == means.size,
-    sources.all(source => source.weights.size == means.size),
-    sources.all(source => source.signal.size == sample_count and source.is_finite())
-
-Separation is Equal
-
-fn Source.is_finite(self) -> Bool {
-  are_finite(@signal)
-    and are_finite(@weights)
-    and are_finite(@matches)
-    and @strength().is_finite()
-    and @score.is_finite()
-    and lean_to_first(@weights).is_finite()
-}
-
-fn are_finite(values: [F64]) -> Bool { values.all(value => value.is_finite()) }
-
-pub data NoSuchSource { index: Int }
-
-NoSuchSource is Shown {
-  fn text(self) -> Text { "there's no source {@index}" }
-}
-
-// Rebuilds the channels from all of the sources but those at these indexes. With no indexes, it
-// gives the retained data, which is the original channels less what was discarded.
-pub fn Separation.without(self, unwanted: [Int]) -> List<List<F64>> fails NoSuchSource {
-  claim fails == unwanted.any(index => index < 0 or index >= @sources.size)
-  claim if succeeds {
-    result.size == @means.size and every samples in result { samples.size == @sample_count }
-  }
-
-  claim if succeeds {
-    every channel, samples in result {
-      every at, sample in samples {
-        identical(sample, sum_of_kept(@sources, unwanted, channel, at) + @means[channel])
-      }
-    }
-  }
-
-  for index in unwanted {
-    if not (0 <= index < @sources.size) { fail NoSuchSource { index } }
-  }
-
-  List.filled_by(@means.size, channel => @rebuilt_channel(channel, unwanted))
-}
-
-fn Separation.rebuilt_channel(self, channel: Size, unwanted: [Int]) -> List<F64> {
-  require channel < @means.size
-  claim result.size == @sample_count
-  claim every at, sample in result {
-    identical(sample, sum_of_kept(@sources, unwanted, channel, at) + @means[channel])
-  }
-
-  var samples = List.filled(@sample_count, 0.0)
-  for index, source in @sources {
-    invariant every at, sample in samples {
-      identical(sample, sum_of_kept(@sources[..index], unwanted, channel, at))
-    }
-
-    if unwanted.has(index) { continue }
-    matrix.add_scaled(edit samples, source.weights[channel], source.signal)
-  }
-
-  // The mean comes last, so that a large one rounds each sample only once.
-  for edit sample in samples { sample += @means[channel] }
-  samples
-}
 
 // Each channel is one sensor's samples, taken at the same times as the others'. The same channels
 // and the same random numbers give the same answer.
@@ -394,30 +191,6 @@ fn learn(channels: [List<F64>], edit rng: random.Rng, options: Options) -> Separ
   }
 }
 
-fn check_channels(channels: [List<F64>]) fails InputError {
-  claim succeeds == is_recording(channels)
-
-  if channels.all(samples => samples.is_empty()) { fail :no_samples }
-  for channel, samples in channels {
-    if samples.size != channels[0].size { fail :uneven_channel(channel) }
-    if samples.find_where(sample => not is_usable(sample)) is some(at) {
-      fail :bad_sample(channel, at)
-    }
-  }
-}
-
-fn check_stretches(skipped: [Stretch], sample_count: Size) fails InputError {
-  claim succeeds == every (start, end) in skipped { 0 <= start <= end <= sample_count }
-
-  for index, (start, end) in skipped {
-    if end < start { fail :backward_stretch(index) }
-    if start < 0 or end > sample_count { fail :stretch_outside(index) }
-  }
-}
-
-// It's false for a NaN.
-fn is_usable(sample: F64) -> Bool { sample.abs() <= max_magnitude }
-
 // Runs a restart from each start, and returns the sources of the most typical one.
 fn rated_sources(whitened: Whitened, starts: [Matrix], options: Options) -> List<Source> {
   require not starts.is_empty()
@@ -537,14 +310,6 @@ fn Options.required_recurrences(self) -> Int {
 
 // The claims above are written in terms of these definitions.
 
-spec fn is_recording(channels: [List<F64>]) -> Bool {
-  channels.size > 0 and every samples in channels {
-    samples.size > 0
-      and samples.size == channels[0].size
-      and every sample in samples { -1e300 <= sample <= 1e300 }
-  }
-}
-
 fn learned_from(channels: [List<F64>], rng: random.Rng, options: Options) -> Separation {
   var own = copy rng
   learn(channels, edit own, options)
@@ -618,13 +383,4 @@ spec fn may_precede(earlier: Source, later: Source) -> Bool {
 
 spec fn follows_sign_convention(weights: [F64]) -> Bool {
   any at in 0..weights.size { matrix.is_leading(weights, at) and weights[at] >= 0.0 }
-}
-
-// What the sources that aren't unwanted add to one sample of one channel.
-spec fn sum_of_kept(sources: [Source], unwanted: [Int], channel: Int, at: Int) -> F64 {
-  last = sources.last() else return 0.0
-  index = sources.size - 1
-  earlier = sum_of_kept(sources[..index], unwanted, channel, at)
-  if unwanted.has(index) { return earlier }
-  earlier + (last.weights.get(channel) else F64.nan()) * (last.signal.get(at) else F64.nan())
 }

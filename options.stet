@@ -1,0 +1,42 @@
+// What a caller can choose about a separation.
+
+part of unmix
+
+pub type Positive = Int where it >= 1
+pub type MinCorrelation = stability.MinCorrelation
+pub type Stretch = stretches.Stretch
+pub type GlitchLimit = glitches.Limit
+
+// Below the lower limit, rounding errors in a long recording would count as sources.
+pub type NoiseFloor = F64 where 1e-9 <= it < 1.0
+
+pub data Options {
+  // How many times FastICA runs, each time from a random start.
+  restarts: Positive = 10,
+
+  // How many restarts have to find a reliable source. The default is four fifths of them, rounded
+  // up, and at least 2.
+  required_restarts: Positive? = none,
+
+  // How closely an output of a restart has to correlate with a source, to count as finding it.
+  min_correlation: MinCorrelation = 0.95,
+
+  // With more independent channels than this, only the strongest principal components are retained.
+  max_sources: Positive? = none,
+
+  // A channel is independent if those already counted leave more than this fraction of its standard
+  // deviation unexplained.
+  noise_floor: NoiseFloor = 1e-6,
+
+  // The most iterations in one restart. It gets as many again for each of its two ways to escape
+  // from blends of sources.
+  max_iterations: Positive = 200,
+
+  // Stretches to keep out of the learning, each as its first sample and the one after its last.
+  // They may overlap, be empty, and come in any order.
+  skipped: List<Stretch> = [],
+
+  // A moment is a glitch, and is kept out of the learning, if any channel is more than this many
+  // standard deviations from its mean there. Skipped stretches aren't judged, and don't count.
+  glitch_limit: GlitchLimit? = none,
+}
