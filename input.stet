@@ -71,3 +71,8 @@ spec fn is_recording(channels: [List<F64>]) -> Bool {
       and every sample in samples { -1e300 <= sample <= 1e300 }
   }
 }
+
+spec fn can_skip(skipped: [Stretch], sample_count: Int) -> Bool {
+  (every (start, end) in skipped { 0 <= start <= end <= sample_count })
+    and any at in 0..sample_count { not stretches.is_skipped(skipped, at) }
+}
