@@ -38,6 +38,15 @@ InputError is Shown {
   }
 }
 
+fn check_input(channels: [List<F64>], options: Options) fails InputError {
+  check_channels(channels)
+  if options.required_restarts is some(required) and required > options.restarts {
+    fail :too_few_restarts
+  }
+
+  check_stretches(options.skipped, channels[0].size)
+}
+
 fn check_channels(channels: [List<F64>]) fails InputError {
   claim succeeds == is_recording(channels)
 

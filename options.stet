@@ -40,3 +40,6 @@ pub data Options {
   // standard deviations from its mean there. Skipped stretches aren't judged, and don't count.
   glitch_limit: GlitchLimit? = none,
 }
+
+// Learning isn't told what was left out, so that it can't matter how those samples were named.
+fn Options.for_learning(self) -> Options { Options { ..self, skipped: [], glitch_limit: none } }

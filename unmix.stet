@@ -45,9 +45,9 @@ pub fn separate(
     and can_skip(options.skipped, channels[0].size)
 
   claim if is_valid {
-    unlearned = options.skipped + stretches.of_moments(find_glitches(channels, options))
-    if can_skip(unlearned, channels[0].size) {
-      succeeds or (fails :too_far(_) and not are_empty(unlearned))
+    left_out = options.skipped + stretches.of_moments(find_glitches(channels, options))
+    if can_skip(left_out, channels[0].size) {
+      succeeds or (fails :too_far(_) and not are_empty(left_out))
     } else {
       fails :all_glitches
     }
@@ -112,35 +112,23 @@ pub fn separate(
     identical(result.fit(), alone.fit()) and identical(result.discarded, alone.discarded)
   }
 
-  check_channels(channels)
-  if options.required_restarts is some(required) and required > options.restarts {
-    fail :too_few_restarts
-  }
-
-  check_stretches(options.skipped, channels[0].size)
+  check_input(channels, options)
   found = find_glitches(channels, options)
   left_out = options.skipped + stretches.of_moments(found)
-  unskipped = Options { ..options, skipped: [], glitch_limit: none }
-  if left_out.all(((start, end)) => start == end) {
-    prove found.is_empty() by {
-      prove found.is_empty() or left_out[options.skipped.size].1 == found[0] + 1
-    }
 
-    prove identical(stretches.cut(channels, left_out), channels)
-    return learn(channels, edit rng, unskipped)
+  // With nothing to leave out, learning gives the whole signals. That saves copying the recording
+  // and making them again.
+  if left_out.all(((start, end)) => start == end) {
+    proof nothing_is_left_out(channels, options.skipped, found)
+    return learn(channels, edit rng, options.for_learning())
   }
 
-  rest = stretches.cut(channels, left_out)
-  if rest[0].is_empty() {
+  kept = stretches.cut(channels, left_out)
+  if kept[0].is_empty() {
     fail if found.is_empty() { :all_skipped } else { :all_glitches }
   }
 
-  learned = learn(rest, edit rng, unskipped)
-  prove identical(learned, learned_from(rest, old rng, unskipped))
-  separation = learned.fit().cover(channels, learned.discarded, found)
-  proof same_count_of_noise(learned.sources, separation.sources)
-  prove identical(separation.fit(), learned.fit())
-  separation
+  learn(kept, edit rng, options.for_learning()).extended_to(channels, found)
 }
 
 // What's in a skipped stretch mustn't change what's learned, so it's cut out before any is judged.
@@ -154,12 +142,46 @@ fn find_glitches(channels: [List<F64>], options: Options) -> List<Size> {
   glitches.find(stretches.cut(channels, options.skipped), limit).map(index => places[index])
 }
 
-// The claims above are written in terms of these definitions.
+// Gives sources that were learned from some of a recording their signals for all of it. `found` is
+// the glitches to list.
+fn Separation.extended_to(self, channels: [List<F64>], found: [Size]) -> Separation
+    fails InputError {
+  claim succeeds or fails :too_far(_)
+  claim if succeeds {
+    result.sample_count == channels[0].size and result.glitches == found
+  }
 
-fn learned_from(channels: [List<F64>], rng: random.Rng, options: Options) -> Separation {
-  var own = copy rng
-  learn(channels, edit own, options)
+  claim if succeeds {
+    identical(result.fit(), @fit()) and identical(result.discarded, @discarded)
+  }
+
+  claim if succeeds { holds_fit(result, @fit()) }
+  claim if succeeds {
+    result.sources.count(each => each.is_noise_like) == @sources.count(each => each.is_noise_like)
+  } by {
+    if succeeds { same_count_of_noise(@sources, result.sources) }
+  }
+
+  @fit().cover(channels, @discarded, found)
 }
+
+proof fn nothing_is_left_out(channels: [List<F64>], skipped: [Stretch], found: [Size]) {
+  spec left_out = skipped + stretches.of_moments(found)
+
+  require stretches.can_cut(channels, left_out), are_empty(left_out)
+  require left_out.size <= Size.max_items()
+
+  claim found.is_empty() and identical(stretches.cut(channels, left_out), channels)
+
+  prove found.is_empty() or left_out[skipped.size].1 == found[0] + 1
+}
+
+proof fn same_count_of_noise(a: [Source], b: [Source]) {
+  require a.size == b.size and every at in 0..a.size { a[at].is_noise_like == b[at].is_noise_like }
+  claim a.count(each => each.is_noise_like) == b.count(each => each.is_noise_like)
+}
+
+// The claims above are written in terms of these definitions.
 
 spec fn are_empty(skipped: [Stretch]) -> Bool {
   every (start, end) in skipped { start == end }
@@ -168,4 +190,17 @@ spec fn are_empty(skipped: [Stretch]) -> Bool {
 spec fn are_listed_fairly(found: [Size], skipped: [Stretch], sample_count: Int) -> Bool {
   stretches.are_in_order(found)
     and every at in found { at < sample_count and not stretches.is_skipped(skipped, at) }
+}
+
+// A claim can't make a call that edits its random numbers, so these two use a copy of them.
+
+fn separated_by(channels: [List<F64>], rng: random.Rng, options: Options) -> Separation
+    fails InputError {
+  var own = copy rng
+  separate(channels, edit own, options)
+}
+
+fn learned_from(channels: [List<F64>], rng: random.Rng, options: Options) -> Separation {
+  var own = copy rng
+  learn(channels, edit own, options)
 }

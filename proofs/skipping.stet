@@ -1,12 +1,5 @@
 part of unmix
 
-// A claim can't call `separate`, which edits its random numbers.
-fn separated_by(channels: [List<F64>], rng: random.Rng, options: Options) -> Separation
-    fails InputError {
-  var own = copy rng
-  separate(channels, edit own, options)
-}
-
 // Two recordings that differ only in their skipped stretches teach exactly the same.
 pub proof fn skipped_samples_teach_nothing(
   a: [List<F64>],
@@ -35,15 +28,15 @@ pub proof fn skipped_samples_teach_nothing(
 // Skipping stretches teaches exactly what cutting them out does.
 pub proof fn skipping_is_like_cutting(channels: [List<F64>], rng: random.Rng, options: Options) {
   claim if separated_by(channels, rng, options) returns skipping {
-    rest = stretches.cut(channels, options.skipped)
-    if separated_by(rest, rng, Options { ..options, skipped: [] }) returns cutting {
+    kept = stretches.cut(channels, options.skipped)
+    if separated_by(kept, rng, Options { ..options, skipped: [] }) returns cutting {
       identical(skipping.fit(), cutting.fit()) and identical(skipping.discarded, cutting.discarded)
     }
   }
 
   if separated_by(channels, rng, options) returns skipping {
-    rest = stretches.cut(channels, options.skipped)
-    if separated_by(rest, rng, Options { ..options, skipped: [] }) returns cutting {
+    kept = stretches.cut(channels, options.skipped)
+    if separated_by(kept, rng, Options { ..options, skipped: [] }) returns cutting {
       cutting_first_leaves_the_same(channels, options, skipping.glitches, cutting.glitches)
     }
   }
@@ -55,25 +48,25 @@ proof fn cutting_first_leaves_the_same(
   channels: [List<F64>],
   options: Options,
   in_whole: [Size],
-  in_rest: [Size],
+  in_kept: [Size],
 ) {
   require is_recording(channels), can_skip(options.skipped, channels[0].size)
 
-  spec rest = stretches.cut(channels, options.skipped)
+  spec kept = stretches.cut(channels, options.skipped)
   spec both = options.skipped + stretches.of_moments(in_whole)
 
   require find_glitches(channels, options) == in_whole
-  require find_glitches(rest, Options { ..options, skipped: [] }) == in_rest
+  require find_glitches(kept, Options { ..options, skipped: [] }) == in_kept
   require both.size <= Size.max_items()
 
-  claim identical(stretches.cut(rest, stretches.of_moments(in_rest)), stretches.cut(channels, both))
+  claim identical(stretches.cut(kept, stretches.of_moments(in_kept)), stretches.cut(channels, both))
 
   places = stretches.kept_of(channels[0].size, options.skipped)
-  filter_all(range_list(0, rest[0].size), at => not stretches.is_skipped([], at))
-  prove in_whole.size == in_rest.size
-    and every index, at in in_rest { in_whole[index] == places[at] }
-  prove every index, at in places { in_whole.has(at) == in_rest.has(index) }
-  stretches.cut_twice(channels, options.skipped, stretches.of_moments(in_rest), both)
+  filter_all(range_list(0, kept[0].size), at => not stretches.is_skipped([], at))
+  prove in_whole.size == in_kept.size
+    and every index, at in in_kept { in_whole[index] == places[at] }
+  prove every index, at in places { in_whole.has(at) == in_kept.has(index) }
+  stretches.cut_twice(channels, options.skipped, stretches.of_moments(in_kept), both)
 }
 
 spec fn differ_only_in(a: [List<F64>], b: [List<F64>], skipped: [Stretch]) -> Bool {
@@ -82,9 +75,4 @@ spec fn differ_only_in(a: [List<F64>], b: [List<F64>], skipped: [Stretch]) -> Bo
       stretches.is_skipped(skipped, at) or identical(sample, b[channel][at])
     }
   }
-}
-
-proof fn same_count_of_noise(a: [Source], b: [Source]) {
-  require a.size == b.size and every at in 0..a.size { a[at].is_noise_like == b[at].is_noise_like }
-  claim a.count(each => each.is_noise_like) == b.count(each => each.is_noise_like)
 }
