@@ -2,6 +2,31 @@
 
 part of unmix
 
+// Turns the component over if that makes its largest weight positive.
+fn Component.upright(take self) -> Component {
+  claim follows_sign_convention(result.weights)
+
+  if @weights[matrix.leading(@weights)] >= 0.0 { return self }
+  Component { direction: negated(@direction), weights: negated(@weights), signal: negated(@signal) }
+}
+
+fn negated(values: [F64]) -> List<F64> { values.map(value => -value) }
+
+// Returns the sources' strengths, given the lengths of their weights.
+fn tied_lengths(lengths: [F64]) -> List<F64> {
+  claim result.size == lengths.size and every at, strength in result {
+    identical(strength, lengths[at]) or 0.999999 * strength <= lengths[at] < strength
+  }
+
+  lengths.map(length => matrix.greatest_tie(length, lengths))
+}
+
+fn put_in_order(edit sources: [Source]) {
+  // Sorting is stable, so the first sort decides among sources that are equally strong.
+  sources.sort_by(source => -lean_to_first(source.weights))
+  sources.sort_by(source => -source.strength())
+}
+
 // It orders sources that are equally strong, by counting their earlier weights for more. With a
 // whole number in place of pi, different round weights could have the same total.
 fn lean_to_first(weights: [F64]) -> F64 {

@@ -24,11 +24,7 @@ fn learn(channels: [List<F64>], edit rng: random.Rng, options: Options) -> Separ
   size = whitened.signals.size
   starts = List.filled_by(options.restarts, _ => fast_ica.random_start(size, edit rng))
   var sources = rated_sources(whitened, starts, options)
-
-  // Sorting is stable, so the first sort decides among sources that are equally strong.
-  sources.sort_by(source => -lean_to_first(source.weights))
-  sources.sort_by(source => -source.strength())
-  distrust_noise(edit sources)
+  put_in_order(edit sources)
 
   // allow(slow-guard): it reads the signals once, and each iteration of a restart does far more.
   Separation {
@@ -67,7 +63,7 @@ fn rated_sources(whitened: Whitened, starts: [Matrix], options: Options) -> List
   claim every source in result { has_true_strength(source) and has_true_score(source) }
   claim every source in result { is_flagged_fairly(source, result.size) }
   claim if starts.size == options.restarts {
-    every source in result { is_rated_by_recurrence(source, options) }
+    every source in result { is_rated_fairly(source, result, options) }
   }
 
   timing = Timing(whitened.signals)
@@ -76,54 +72,61 @@ fn rated_sources(whitened: Whitened, starts: [Matrix], options: Options) -> List
   })
 
   typical = restarts[stability.most_typical(restarts, options.min_correlation)]
-  lengths = typical.map(output => matrix.length(matrix.blend(output.direction, whitened.weights)))
-  typical.map(output => rated_source(output.direction, whitened, restarts, lengths, options))
+  matches = typical.map(output => stability.matches(output.direction, restarts))
+  sources_of(typical.map(output => Component(output.direction, whitened)), matches, options)
+}
+
+// What the white signals hold in one direction. The fields mean what they do in a Source.
+type Component { direction: List<F64>, weights: List<F64>, signal: List<F64> }
+
+fn Component.new(direction: [F64], whitened: Whitened) -> Component {
+  claim follows_sign_convention(result.weights)
+
+  weights = matrix.blend(direction, whitened.weights)
+  Component { direction, weights, signal: matrix.blend(direction, whitened.signals) }.upright()
+}
+
+// A source's strength and rating depend on the others, so all of them are made together.
+fn sources_of(
+  take components: List<Component>,
+  matches: [List<F64>],
+  options: Options,
+) -> List<Source> {
+  claim result.size == (old components).size and every at, source in result {
+    identical(source.matches, matches[at])
+      and identical(source.weights, (old components)[at].weights)
+  }
+
+  claim every source in result { has_true_strength(source) and has_true_score(source) }
+  claim every source in result { is_flagged_fairly(source, result.size) }
+  claim if matches.all(each => each.size == options.restarts) {
+    every source in result { is_rated_fairly(source, result, options) }
+  }
+
+  strengths = tied_lengths(components.map(component => matrix.length(component.weights)))
+  scores = components.map(component => fast_ica.non_gaussianity(component.signal))
+  ratings = rate(matches, scores, options)
+
+  var sources = List<Source>()
+  for at, component in take components {
+    sources.push(Source {
+      signal: component.signal,
+      weights: component.weights,
+      matches: matches[at],
+      recurrences: ratings[at].recurrences,
+      is_noise_like: ratings[at].is_noise_like,
+      is_reliable: ratings[at].is_reliable,
+      tied_length: strengths[at],
+      score: scores[at],
+      direction: component.direction,
+    })
+  }
+
+  sources
 }
 
 fn restart(signals: Matrix, timing: Timing, start: Matrix, max_iterations: Int) -> List<Output> {
   claim result.size == start.size
 
   unblending.unblend(fast_ica.run(signals, start, max_iterations), signals, timing, max_iterations)
-}
-
-// It's rated by its recurrences alone, since the other sources aren't known yet.
-fn rated_source(
-  direction: [F64],
-  whitened: Whitened,
-  restarts: [List<Output>],
-  all_lengths: [F64],
-  options: Options,
-) -> Source {
-  claim follows_sign_convention(result.weights)
-  claim has_true_strength(result) and has_true_score(result)
-  claim is_flagged_fairly(result, all_lengths.size)
-  claim result.matches.size == restarts.size and every at, outputs in restarts {
-    result.matches[at] == stability.best_match(direction, outputs)
-  }
-
-  claim if restarts.size == options.restarts { is_rated_by_recurrence(result, options) }
-
-  matches = stability.matches(direction, restarts)
-  recurrences = stability.recurrences(matches, options.min_correlation)
-  var signal = matrix.blend(direction, whitened.signals)
-  var weights = matrix.blend(direction, whitened.weights)
-  is_turned_over = weights[matrix.leading(weights)] < 0.0
-  if is_turned_over {
-    signal = signal.map(sample => -sample)
-    weights = weights.map(weight => -weight)
-  }
-
-  tied_length = matrix.greatest_tie(matrix.length(weights), all_lengths)
-  score = fast_ica.non_gaussianity(signal)
-  Source {
-    signal,
-    weights,
-    matches,
-    recurrences,
-    is_noise_like: score <= noise_cutoff(all_lengths.size),
-    is_reliable: recurrences >= options.required_recurrences(),
-    tied_length,
-    score,
-    direction: direction.map(factor => if is_turned_over { -factor } else { factor }),
-  }
 }

@@ -2,24 +2,28 @@
 
 part of unmix
 
+type Rating { recurrences: Size, is_noise_like: Bool, is_reliable: Bool }
+
+// Rates all of a separation's sources, given each one's matches and its non-Gaussianity.
+fn rate(matches: [List<F64>], scores: [F64], options: Options) -> List<Rating> {
+  require matches.size == scores.size
+
+  cutoff = noise_cutoff(source_count: scores.size)
+  noise_count = scores.count(score => score <= cutoff)
+  List.filled_by(scores.size, at => {
+    recurrences = stability.recurrences(matches[at], options.min_correlation)
+    is_noise_like = scores[at] <= cutoff
+
+    // A lone noise-like source is fixed by the others. But any rotation of two is as good as
+    // another, so restarts that agree on one have only found the same chance pattern.
+    may_be_chance = is_noise_like and noise_count >= 2
+    is_reliable = recurrences >= options.required_recurrences() and not may_be_chance
+    Rating { recurrences, is_noise_like, is_reliable }
+  })
+}
+
 // The more sources there are, the more rotations there are in which to find a chance pattern.
 fn noise_cutoff(source_count: Size) -> F64 { 2.0 + 2.0 * F64(source_count).sqrt() }
-
-// A lone noise-like source is fixed by the others. But any rotation of two is as good as another,
-// so restarts that agree on one have only found the same chance pattern.
-fn distrust_noise(edit sources: [Source]) {
-  // Nothing changes but the rating.
-  spec has_several = (old sources).count(source => source.is_noise_like) >= 2
-  claim every at, before in old sources {
-    is_reliable = before.is_reliable and not (before.is_noise_like and has_several)
-    identical(sources[at], Source { ..before, is_reliable })
-  }
-
-  if sources.count(source => source.is_noise_like) < 2 { return }
-  for edit source in sources {
-    if source.is_noise_like { source.is_reliable = false }
-  }
-}
 
 fn Options.required_recurrences(self) -> Int {
   @required_restarts else max(2, @restarts - @restarts / 5)
@@ -31,10 +35,6 @@ spec fn is_rated_fairly(source: Source, all: [Source], options: Options) -> Bool
   is_distinct = not source.is_noise_like or all.count(each => each.is_noise_like) == 1
   is_counted_fairly(source, options)
     and source.is_reliable == (recurs_enough(source, options) and is_distinct)
-}
-
-spec fn is_rated_by_recurrence(source: Source, options: Options) -> Bool {
-  is_counted_fairly(source, options) and source.is_reliable == recurs_enough(source, options)
 }
 
 spec fn is_counted_fairly(source: Source, options: Options) -> Bool {
