@@ -43,7 +43,7 @@ fn rated_sources(whitened: Whitened, starts: [Matrix], options: Options) -> List
   require not starts.is_empty()
 
   spec runs = starts.map(start => {
-    restart(whitened.signals, Timing(whitened.signals), start, options.max_iterations)
+    restart.run(whitened.signals, Timing(whitened.signals), start, options.max_iterations)
   })
 
   spec chosen = runs[stability.most_typical(runs, options.min_correlation)]
@@ -68,7 +68,7 @@ fn rated_sources(whitened: Whitened, starts: [Matrix], options: Options) -> List
 
   timing = Timing(whitened.signals)
   restarts = parallel.map(starts, start => {
-    restart(whitened.signals, timing, start, options.max_iterations)
+    restart.run(whitened.signals, timing, start, options.max_iterations)
   })
 
   typical = restarts[stability.most_typical(restarts, options.min_correlation)]
@@ -123,10 +123,4 @@ fn sources_of(
   }
 
   sources
-}
-
-fn restart(signals: Matrix, timing: Timing, start: Matrix, max_iterations: Int) -> List<Output> {
-  claim result.size == start.size
-
-  unblending.unblend(fast_ica.run(signals, start, max_iterations), signals, timing, max_iterations)
 }

@@ -28,8 +28,8 @@ pub data Options {
   // deviation unexplained.
   noise_floor: NoiseFloor = 1e-6,
 
-  // The most iterations in one restart. It gets as many again for each of its two ways to escape
-  // from blends of sources.
+  // The most iterations of FastICA in one restart. If the restart escapes from blends by their
+  // entropy, it gets as many again. Its escape by timing gets as many sweeps, but at most 15.
   max_iterations: Positive = 200,
 
   // Stretches to keep out of the learning, each as its first sample and the one after its last.

@@ -23,14 +23,14 @@ import math
 import parallel
 import random
 import ./src/envelope
-import ./src/fast_ica { Output }
+import ./src/fast_ica
 import ./src/glitches
 import ./src/matrix { Matrix }
 import ./src/recipe { Recipe }
+import ./src/restart
 import ./src/stability
 import ./src/stretches
 import ./src/timing { Timing }
-import ./src/unblending
 import ./src/whitening { Whitened }
 
 // Each channel is one sensor's samples, taken at the same times as the others'. The same channels

@@ -1,5 +1,5 @@
-// One restart of symmetric FastICA (Hyvärinen, 1999). It rotates white signals until each output is
-// as unlike bell-shaped noise as it can be.
+// The iterations of symmetric FastICA (Hyvärinen, 1999). They rotate white signals until each
+// output is as unlike bell-shaped noise as it can be.
 //
 // It uses three contrasts (Hyvärinen, 1998). The even one, log cosh y, tells whether a signal is
 // flatter or more peaked than a bell, and the odd one, y - tanh y, whether it's lopsided. A machine
@@ -11,7 +11,6 @@
 
 import math
 import random
-import ./entropy
 import ./matrix { Matrix }
 
 // The iterations end early once no output wants to turn further than this, in radians. What's left
@@ -55,16 +54,10 @@ const odd_weight = 1.0 / 3.0
 // blended. The more it counts, the more often a restart is trapped at a blend of on/off machines.
 const resting_weight = 1.0 / 3.0
 
-// A quarter turn only swaps a pair of outputs, so one of these takes any blend of two sources to
-// within 12 degrees of them.
-const trial_turns = [math.pi / 8.0, math.pi / 4.0, 3.0 * math.pi / 8.0]
-
-// A turn has to lower the entropy by this much, over the square root of the number of samples.
-// Noise often gains less by chance, and isn't worth a second round of iterations.
-const least_gain = 0.5
-
 // An output's direction has length 1, and holds a factor for each white signal.
 pub data Output { direction: List<F64>, is_settled: Bool }
+
+pub fn directions_of(outputs: [Output]) -> Matrix { outputs.map(output => output.direction) }
 
 // Returns perpendicular directions that favor no orientation.
 pub fn random_start(size: Size, edit rng: random.Rng) -> Matrix {
@@ -74,72 +67,7 @@ pub fn random_start(size: Size, edit rng: random.Rng) -> Matrix {
 }
 
 // Returns an output for each of the starting directions. They're still perpendicular.
-pub fn run(signals: [List<F64>], start: Matrix, max_iterations: Int) -> List<Output> {
-  claim result.size == start.size
-
-  outputs = iterate(signals, start, max_iterations)
-  better_start = split_blends(signals, outputs) else return outputs
-  iterate(signals, better_start, max_iterations)
-}
-
-// FastICA can settle on blends of sources, as it often does with machines that switch on and off.
-// Like Tichavský, Koldovský and Oja (2006), this turns pairs of settled outputs to see if they
-// gain, and returns none if no pair does. It goes by entropy, since a blend can outscore its
-// sources on any few contrasts: the difference of two pumps looks just like a vibration that rests.
-fn split_blends(signals: [List<F64>], outputs: [Output]) -> Matrix? {
-  claim if result is some(directions) { directions.size == outputs.size }
-
-  var directions = outputs.map(output => output.direction)
-  var blends = matrix.product(directions, signals)
-  var entropies = blends.map(blend => entropy.estimate(blend))
-  var waiting = List.filled_by(outputs.size, at => at).filter(at => outputs[at].is_settled)
-
-  // No pair of the cleared outputs gains by a turn. Each turn lowers the total entropy by a fixed
-  // amount or more, so the loop ends.
-  var cleared = List<Int>(), has_turned = false
-  while waiting.pop() is some(first) {
-    (second, angle) = find_turn(first, cleared, blends, entropies) else {
-      cleared.push(first)
-      continue
-    }
-
-    (directions[first], directions[second]) = turned(directions[first], directions[second], angle)
-    (blends[first], blends[second]) = turned(blends[first], blends[second], angle)
-    for at in [first, second] { entropies[at] = entropy.estimate(blends[at]) }
-    cleared.retain(at => at != second)
-    waiting.extend([first, second])
-    has_turned = true
-  }
-
-  if has_turned { directions } else { none }
-}
-
-// Returns the first of the partners with which this blend gains enough by a turn, and their best
-// turn.
-fn find_turn(first: Int, partners: [Int], blends: Matrix, entropies: [F64]) -> (Int, F64)? {
-  needed = least_gain / F64(blends[first].size).sqrt()
-  for second in partners {
-    gains = trial_turns.map(angle => {
-      (a, b) = turned(blends[first], blends[second], angle)
-      entropies[first] + entropies[second] - entropy.estimate(a) - entropy.estimate(b)
-    })
-
-    if gains.find_max_by(gain => gain) is some(best) and gains[best] >= needed {
-      return (second, trial_turns[best])
-    }
-  }
-
-  none
-}
-
-fn turned(a: [F64], b: [F64], angle: F64) -> (List<F64>, List<F64>) {
-  (cosine, sine) = (angle.cos(), angle.sin())
-  first = List.filled_by(a.size, at => cosine * a[at] - sine * b[at])
-  second = List.filled_by(a.size, at => sine * a[at] + cosine * b[at])
-  (first, second)
-}
-
-fn iterate(signals: [List<F64>], start: Matrix, max_iterations: Int) -> List<Output> {
+pub fn iterate(signals: [List<F64>], start: Matrix, max_iterations: Int) -> List<Output> {
   claim result.size == start.size
 
   var directions = copy start, turns = List.filled(start.size, F64.infinity())

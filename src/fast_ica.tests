@@ -1,13 +1,6 @@
-import ./helpers { Rows, are_perpendicular, bell_shaped, dot, has_signal, machines, mix }
+import ./helpers { Rows, are_perpendicular, bell_shaped, dot, has_signal, machines, mix, switches }
+import ./mixtures { settled_signals, untimed_restart, white_mixture }
 import ./whitening
-
-fn white_mixture(sources: Rows, edit rng: random.Rng) -> Rows {
-  whitening.whiten(mix(bell_shaped(edit rng, sources.size, sources.size), sources), 1e-9).signals
-}
-
-fn settled_signals(outputs: [Output], white: Rows) -> Rows {
-  mix(outputs.filter(output => output.is_settled).map(output => output.direction), white)
-}
 
 // The update as the textbook gives it for any g, a sample at a time.
 fn plain_update(
@@ -93,7 +86,7 @@ test "both flat and peaked sources are found" {
   var rng = random.new(each(0..10))
   sources = machines(edit rng, 1000)
   white = white_mixture(sources, edit rng)
-  outputs = run(white, random_start(3, edit rng), 200)
+  outputs = untimed_restart(white, random_start(3, edit rng), 200)
   expect are_perpendicular(outputs.map(output => output.direction), 1.0)
   expect sources.all(source => has_signal(settled_signals(outputs, white), source, 0.99))
 }
@@ -102,29 +95,15 @@ test "sources settle even among many channels of noise" {
   var rng = random.new(each(0..2))
   sources = machines(edit rng, 1000)
   white = white_mixture(sources + bell_shaped(edit rng, 7, 1000), edit rng)
-  outputs = run(white, random_start(10, edit rng), 200)
+  outputs = untimed_restart(white, random_start(10, edit rng), 200)
   expect are_perpendicular(outputs.map(output => output.direction), 1.0)
   expect sources.all(source => has_signal(settled_signals(outputs, white), source, 0.97))
-}
-
-test "a restart escapes from the sum and difference of two machines that switch on and off" {
-  var rng = random.new(6)
-  sources =
-    [10, 13].map(period => List.filled_by(1300, at => if at % period < 5 { 1.0 } else { 0.0 }))
-  white = whitening.whiten(sources, 1e-6).signals
-  half = F64(0.5).sqrt()
-  start: Rows = [[half, half], [half, -half]]
-  trapped = settled_signals(iterate(white, start, 200), white)
-  expect trapped.size == 2 and not has_signal(trapped, sources[0], 0.9)
-
-  escaped = settled_signals(run(white, start, 200), white)
-  expect sources.all(source => has_signal(escaped, source, 0.999))
 }
 
 test "an output that's stopped while it still turns hasn't settled" {
   var rng = random.new(3)
   white = white_mixture(machines(edit rng, 1000), edit rng)
-  expect run(white, random_start(3, edit rng), 1).all(output => not output.is_settled)
+  expect untimed_restart(white, random_start(3, edit rng), 1).all(output => not output.is_settled)
 }
 
 test "one iteration takes one full step" {
@@ -133,13 +112,6 @@ test "one iteration takes one full step" {
   start = random_start(3, edit rng)
   expect iterate(white, start, 1).map(output => output.direction)
     == matrix.nearest_rotation(moved(white, start, 1.0))
-}
-
-// Every combination of on and off comes equally often, so these are exactly independent and white.
-fn switches(count: Size) -> Rows {
-  List.filled_by(count, bit => {
-    List.filled_by(1 << count, at => if ((at >> bit) & 1) == 0 { 1.0 } else { -1.0 })
-  })
 }
 
 test "an output has settled if it turned no more than 0.01 radians, whatever the others did" {
@@ -164,61 +136,16 @@ test "a shortened step doesn't make an output look settled" (seed: u16) {
 }
 
 test "outputs that collapse into one another haven't settled" {
-  expect run(switches(2), [[1.0, 0.0], [1.0, 0.0]], 200).all(output => not output.is_settled)
+  expect untimed_restart(switches(2), [[1.0, 0.0], [1.0, 0.0]], 200)
+    .all(output => not output.is_settled)
 }
 
 test "a restart on clear sources goes on until a further step would change nothing" {
   var rng = random.new(each(0..10))
   white = white_mixture(machines(edit rng, 300), edit rng)
-  found = run(white, random_start(3, edit rng), 200).map(output => output.direction)
+  found = untimed_restart(white, random_start(3, edit rng), 200).map(output => output.direction)
   expect matrix.nearest_rotation(moved(white, found, 1.0)) is some(next)
     and helpers.rows_are_near(next, found, 1e-9)
-}
-
-test "even blends are split wherever they are, but only if both have settled" {
-  half = F64(0.5).sqrt()
-  blends: Rows = [
-    [half, half, 0.0, 0.0],
-    [0.0, 0.0, half, half],
-    [half, -half, 0.0, 0.0],
-    [0.0, 0.0, half, -half],
-  ]
-
-  white = switches(4)
-  settled = blends.map(direction => Output { direction, is_settled: true })
-  expect split_blends(white, settled) is some(split)
-    and white.all(source => has_signal(mix(split, white), source, 0.9999))
-
-  wandering = List.filled_by(4, at => Output { direction: blends[at], is_settled: at < 2 })
-  expect split_blends(white, wandering) is none
-}
-
-test "any blends of three sources are turned toward them" (seed: u16) {
-  var rng = random.new(seed)
-  outputs = random_start(3, edit rng).map(direction => Output { direction, is_settled: true })
-  white = whitening.whiten(machines(edit rng, 1000), 1e-6).signals
-  split = split_blends(white, outputs) else outputs.map(output => output.direction)
-  expect white.all(source => has_signal(mix(split, white), source, 0.9))
-}
-
-test "noise isn't split" {
-  var rng = random.new(each(0..10))
-  white = white_mixture(bell_shaped(edit rng, 4, 2000), edit rng)
-  outputs = random_start(4, edit rng).map(direction => Output { direction, is_settled: true })
-  expect split_blends(white, outputs) is none
-}
-
-fn total_entropy(signals: Rows) -> F64 { signals.map(each => entropy.estimate(each)).sum() }
-
-// Of all signals with one variance, bell-shaped noise has the most entropy.
-test "splitting only ever makes the outputs less like noise" (seed: u16) {
-  var rng = random.new(seed)
-  white = white_mixture(machines(edit rng, 100), edit rng)
-  start = random_start(3, edit rng)
-  outputs = start.map(direction => Output { direction, is_settled: true })
-  split = split_blends(white, outputs) else return
-  expect total_entropy(mix(split, white)) < total_entropy(mix(start, white))
-  expect are_perpendicular(split, 1.0)
 }
 
 // For evenly spread directions in three dimensions, a cosine's fourth power has a mean of 1/5.
@@ -229,7 +156,7 @@ test "the random starts favor no orientation" {
   expect helpers.mean(directions.map(direction => dot(direction, axis).powi(4))).is_near(0.2, 0.01)
 }
 
-expect run([], [], 200).is_empty()
+expect untimed_restart([], [], 200).is_empty()
 expect log_cosh(-0.7).is_near(F64(0.7).cosh().ln(), 1e-15)
 expect log_cosh(1000.0).is_near(999.306852819, 1e-9)
 

@@ -74,3 +74,10 @@ pub fn machines(edit rng: random.Rng, size: Size) -> Rows {
     List.filled_by(size, _ => rng.normal().powi(3) / 4.0),
   ]
 }
+
+// Every combination of on and off comes equally often, so these are exactly independent and white.
+pub fn switches(count: Size) -> Rows {
+  List.filled_by(count, bit => {
+    List.filled_by(1 << count, at => if ((at >> bit) & 1) == 0 { 1.0 } else { -1.0 })
+  })
+}

@@ -136,8 +136,8 @@ pub fn axes(take rows: Matrix) -> Axes {
     for second in 1..turned.size {
       for first in 0..second {
         (cosine, sine) = squaring_turn(turned[first], turned[second]) else continue
-        turned.edit_two(first, second, (edit a, edit b) => turn(edit a, edit b, cosine, sine))
-        rotation.edit_two(first, second, (edit a, edit b) => turn(edit a, edit b, cosine, sine))
+        turn_rows(edit turned, first, second, cosine, sine)
+        turn_rows(edit rotation, first, second, cosine, sine)
         has_turned = true
       }
     }
@@ -166,6 +166,10 @@ pub simd fn turn(edit a: [F64], edit b: [F64], cosine: F64, sine: F64) {
   for at in 0..a.size {
     (a[at], b[at]) = (cosine * a[at] - sine * b[at], sine * a[at] + cosine * b[at])
   }
+}
+
+pub fn turn_rows(edit rows: [List<F64>], first: Int, second: Int, cosine: F64, sine: F64) {
+  rows.edit_two(first, second, (edit a, edit b) => turn(edit a, edit b, cosine, sine))
 }
 
 // Returns the matrix with perpendicular rows of length 1 that's closest to a square one. A singular

@@ -90,7 +90,7 @@ pub fn Timing.best_turn(self, a: Int, b: Int) -> F64? {
 // Follows a matrix.turn of two of the signals.
 pub fn Timing.turn(edit self, a: Int, b: Int, cosine: F64, sine: F64) {
   for edit each in @correlations {
-    each.edit_two(a, b, (edit x, edit y) => matrix.turn(edit x, edit y, cosine, sine))
+    matrix.turn_rows(edit each, a, b, cosine, sine)
     for edit row in each {
       (row[a], row[b]) = (cosine * row[a] - sine * row[b], sine * row[a] + cosine * row[b])
     }

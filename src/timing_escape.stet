@@ -1,4 +1,4 @@
-// Turns the blends that FastICA leaves into their sources, by their timing.
+// A restart's second escape from blends, which goes by how its outputs follow one another in time.
 //
 // FastICA sees only which values a signal takes. By those, a blend can beat its machines if they
 // start together, knock or run in step. But timing has blind spots of its own: two pumps that take
@@ -7,7 +7,7 @@
 
 import math
 import ./entropy
-import ./fast_ica { Output, converged_turn, settled_turn }
+import ./fast_ica { Output, converged_turn, directions_of, settled_turn }
 import ./matrix { Matrix }
 import ./timing { Timing, faint_link }
 
@@ -53,8 +53,6 @@ pub fn unblend(
   all
 }
 
-fn directions_of(outputs: [Output]) -> Matrix { outputs.map(output => output.direction) }
-
 // Returns the sets of two or more outputs that may be blends of the same sources. A pair belongs
 // together if it's linked, or if neither has settled and their timing can tell them apart.
 fn groups(outputs: [Output], timing: Timing) -> List<List<Int>> {
@@ -84,7 +82,7 @@ fn unlinked(start: Matrix, timing: Timing, sweeps: Int) -> List<Output> {
       for a in 0..b {
         angle = own.best_turn(a, b) else continue
         (cosine, sine) = (angle.cos(), angle.sin())
-        directions.edit_two(a, b, (edit x, edit y) => matrix.turn(edit x, edit y, cosine, sine))
+        matrix.turn_rows(edit directions, a, b, cosine, sine)
         own.turn(a, b, cosine, sine)
         largest_turn = max(largest_turn, angle.abs())
       }
