@@ -11,6 +11,9 @@ import ./fast_ica { Output, converged_turn, directions_of, settled_turn }
 import ./matrix { Matrix }
 import ./timing { Timing, faint_link }
 
+// These limits all came from experiments on made-up machines, and not from theory. The tests hold
+// only some of those, so compare the answers on many more before you change one.
+
 // Real blends come apart in well under this many sweeps. The limit is for links that came by
 // chance.
 const max_sweeps = 15
@@ -102,17 +105,30 @@ fn were_circling(before: [Output], after: [Output]) -> Bool {
   }
 }
 
-// Whether a turn removes most of the link, and there's a second sign that the outputs were blends.
+// Whether a turn removes most of the link, and the samples show one of three signs of a blend.
 fn are_blends_of(before: Matrix, after: Matrix, signals: [List<F64>], timing: Timing) -> Bool {
   link = timing.of_blends(before).total_link()
   if timing.of_blends(after).total_link() > link_left * link { return false }
 
-  // Entropy is the usual sign. But a blend of tones in step has fewer levels than they do, and a
-  // long quiet stretch makes the entropy mostly that of the sensors' noise.
   (blends, sources) = (matrix.product(before, signals), matrix.product(after, signals))
+  are_purer_tones(sources, blends)
+    or seem_to_start_together(blends, link)
+    or have_less_entropy(sources, blends)
+}
+
+// Entropy misses a blend of tones in step, which has fewer levels than they do.
+fn are_purer_tones(sources: Matrix, blends: Matrix) -> Bool {
   impurity(sources) < impurity_left * impurity(blends)
-    or (link >= strong_link and togetherness(blends) >= least_togetherness)
-    or total_entropy(sources) < total_entropy(blends)
+}
+
+// Entropy misses these too, since a long quiet stretch makes it mostly that of the sensors' noise.
+fn seem_to_start_together(blends: Matrix, link: F64) -> Bool {
+  link >= strong_link and togetherness(blends) >= least_togetherness
+}
+
+// This is the usual sign.
+fn have_less_entropy(sources: Matrix, blends: Matrix) -> Bool {
+  total_entropy(sources) < total_entropy(blends)
 }
 
 // How far some white signals are from pure tones. In a tone of any pitch, the neighbors of each
