@@ -1,5 +1,6 @@
 import ./src/helpers {
-  Rows, are_near, are_white, bell_shaped, correlation, distance, machines, mix, rows_are_near,
+  Rows, are_near, are_white, bell_shaped, correlation, distance, mix, rows_are_near, scaled,
+  sine_saw_and_knocks, switches,
 }
 
 // Each row is a sensor. The machines' variances are about 1/2, 1/3 and 1.
@@ -12,7 +13,7 @@ fn separated(channels: Rows, options: Options = Options {}, seed: Int = 1) -> Se
 
 fn true_sources(size: Size = 1000) -> Rows {
   var rng = random.new(7)
-  machines(edit rng, size)
+  sine_saw_and_knocks(edit rng, size)
 }
 
 fn with_offsets(channels: Rows) -> Rows {
@@ -47,7 +48,7 @@ test "the sources come strongest first, with their largest weight positive" (see
 
   // Turning every channel over turns the signals over, and leaves the weights as they were.
   sign = each(1.0, -1.0)
-  channels = mix(mixing, truth).map(channel => channel.map(sample => sign * sample))
+  channels = scaled(mix(mixing, truth), sign)
   for at, source in separated(channels, Options { restarts: 3 }, seed).sources {
     expect sign * correlation(source.signal, truth[at]) > 0.995
 
@@ -79,7 +80,7 @@ test "a pair of sensors that mirror each other doesn't leave the sign to chance"
 // Rounded to 20 bits, the tied weights of this size fall either way.
 test "weights that tie don't leave the sign to chance, whatever their size" {
   size = each(1.0, 1_048_577.0)
-  signals: Rows = [[size, -size, size, -size], [size, size, -size, -size]]
+  signals = scaled(switches(2), size)
   source = separated(mix([[1.0, 0.5], [-1.0, 0.25]], signals), seed: each(0..10)).sources[0]
   expect are_near(source.weights, [size, -size], 1e-6 * size)
 }
@@ -98,7 +99,7 @@ test "sources that are equally strong don't leave the order to chance" (seed: u1
 }
 
 test "of two sources that are equally strong, the one in the earlier channel comes first" {
-  channels: Rows = [[1.0, -1.0, 1.0, -1.0], [1.0, 1.0, -1.0, -1.0]]
+  channels = switches(2)
   expect rows_are_near(separated(channels, seed: each(0..8)).signals(), channels, 1e-6)
 }
 
@@ -115,7 +116,7 @@ test "strengths that tie don't leave the order to chance" {
 
 // Both have a length of 5, and 5 + 0 / 2 is 3 + 4 / 2.
 test "weights of (5, 0) and (3, 4) don't leave the order to chance" {
-  channels = mix([[5.0, 3.0], [0.0, 4.0]], [[1.0, -1.0, 1.0, -1.0], [1.0, 1.0, -1.0, -1.0]])
+  channels = mix([[5.0, 3.0], [0.0, 4.0]], switches(2))
   (first, second) = (separated(channels), separated(channels, seed: each(0..10)))
   expect rows_are_near(first.signals(), second.signals(), 1e-4)
 }
@@ -145,11 +146,10 @@ test "a strength is the length of the weights, to a millionth" (seed: u16) {
 
 test "strengths tie within a millionth, at any scale" {
   (scale, ratio) = (each(1e-300, 1.0, 1.2345678, 1e299), each(1.0 + 9e-7, 1.0 + 1.1e-6))
-  switches: Rows = [[1.0, -1.0, 1.0, -1.0], [1.0, 1.0, -1.0, -1.0]]
-  sources = separated(mix([[scale, 0.0], [0.0, scale * ratio]], switches)).sources
+  sources = separated(mix([[scale, 0.0], [0.0, scale * ratio]], switches(2))).sources
   is_tie = ratio < 1.0 + 1e-6
   expect (sources[0].strength() == sources[1].strength()) == is_tie
-  expect correlation(sources[0].signal, switches[if is_tie { 0 } else { 1 }]) > 0.9999
+  expect correlation(sources[0].signal, switches(2)[if is_tie { 0 } else { 1 }]) > 0.9999
 }
 
 test "a source with a NaN or an infinity in it doesn't pass for finite" {
@@ -174,8 +174,7 @@ test "the largest max_sources is no limit" {
 
 // The first channel leaves this fraction of the second one's standard deviation unexplained.
 fn pair_apart_by(fraction: F64) -> Rows {
-  signals: Rows = [[1.0, -1.0, 1.0, -1.0], [1.0, 1.0, -1.0, -1.0]]
-  mix([[1.0, 0.0], [(1.0 - fraction * fraction).sqrt(), fraction]], signals)
+  mix([[1.0, 0.0], [(1.0 - fraction * fraction).sqrt(), fraction]], switches(2))
 }
 
 test "the caller's noise floor decides what's independent" {

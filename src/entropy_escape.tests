@@ -1,6 +1,8 @@
 import random
 import ./fast_ica { iterate, random_start }
-import ./helpers { Rows, are_perpendicular, bell_shaped, has_signal, machines, mix, switches }
+import ./helpers {
+  Rows, are_perpendicular, bell_shaped, has_signal, mix, sine_saw_and_knocks, switches,
+}
 import ./mixtures { settled_signals, untimed_restart, white_mixture }
 import ./whitening
 
@@ -39,7 +41,7 @@ test "even blends are split wherever they are, but only if both have settled" {
 test "any blends of three sources are turned toward them" (seed: u16) {
   var rng = random.new(seed)
   outputs = random_start(3, edit rng).map(direction => Output { direction, is_settled: true })
-  white = whitening.whiten(machines(edit rng, 1000), 1e-6).signals
+  white = whitening.whiten(sine_saw_and_knocks(edit rng, 1000), 1e-6).signals
   split = better_start(white, outputs) else outputs.map(output => output.direction)
   expect white.all(source => has_signal(mix(split, white), source, 0.9))
 }
@@ -56,7 +58,7 @@ fn total_entropy(signals: Rows) -> F64 { signals.map(each => entropy.estimate(ea
 // Of all signals with one variance, bell-shaped noise has the most entropy.
 test "splitting only ever makes the outputs less like noise" (seed: u16) {
   var rng = random.new(seed)
-  white = white_mixture(machines(edit rng, 100), edit rng)
+  white = white_mixture(sine_saw_and_knocks(edit rng, 100), edit rng)
   start = random_start(3, edit rng)
   outputs = start.map(direction => Output { direction, is_settled: true })
   split = better_start(white, outputs) else return

@@ -1,4 +1,6 @@
-import ./helpers { Rows, are_perpendicular, bell_shaped, dot, has_signal, machines, mix, switches }
+import ./helpers {
+  Rows, are_perpendicular, bell_shaped, dot, has_signal, mix, sine_saw_and_knocks, switches,
+}
 import ./mixtures { settled_signals, untimed_restart, white_mixture }
 import ./whitening
 
@@ -27,7 +29,7 @@ fn resting_slope(y: F64) -> F64 { (3.0 * y.tanh().powi(2) + resting_tanh) * tanh
 test "a full step blends the textbook's updates, each by how far it is from a bell's" {
   var rng = random.new(1)
   size = each(5, block_size - 1, block_size, 2 * block_size + 1)
-  white = white_mixture(machines(edit rng, size), edit rng)
+  white = white_mixture(sine_saw_and_knocks(edit rng, size), edit rng)
   start = random_start(3, edit rng)
   for at, next in moved(white, start, 1.0) {
     even = plain_update(white, start[at], y => y.tanh(), y => tanh_slope(y))
@@ -84,7 +86,7 @@ test "on a bell, the resting contrast has its deviation, and is uncorrelated wit
 
 test "both flat and peaked sources are found" {
   var rng = random.new(each(0..10))
-  sources = machines(edit rng, 1000)
+  sources = sine_saw_and_knocks(edit rng, 1000)
   white = white_mixture(sources, edit rng)
   outputs = untimed_restart(white, random_start(3, edit rng), 200)
   expect are_perpendicular(outputs.map(output => output.direction), 1.0)
@@ -93,7 +95,7 @@ test "both flat and peaked sources are found" {
 
 test "sources settle even among many channels of noise" {
   var rng = random.new(each(0..2))
-  sources = machines(edit rng, 1000)
+  sources = sine_saw_and_knocks(edit rng, 1000)
   white = white_mixture(sources + bell_shaped(edit rng, 7, 1000), edit rng)
   outputs = untimed_restart(white, random_start(10, edit rng), 200)
   expect are_perpendicular(outputs.map(output => output.direction), 1.0)
@@ -102,13 +104,13 @@ test "sources settle even among many channels of noise" {
 
 test "an output that's stopped while it still turns hasn't settled" {
   var rng = random.new(3)
-  white = white_mixture(machines(edit rng, 1000), edit rng)
+  white = white_mixture(sine_saw_and_knocks(edit rng, 1000), edit rng)
   expect untimed_restart(white, random_start(3, edit rng), 1).all(output => not output.is_settled)
 }
 
 test "one iteration takes one full step" {
   var rng = random.new(3)
-  white = white_mixture(machines(edit rng, 200), edit rng)
+  white = white_mixture(sine_saw_and_knocks(edit rng, 200), edit rng)
   start = random_start(3, edit rng)
   expect iterate(white, start, 1).map(output => output.direction)
     == matrix.nearest_rotation(moved(white, start, 1.0))
@@ -124,7 +126,7 @@ test "an output has settled if it turned no more than 0.01 radians, whatever the
 
 test "a shortened step doesn't make an output look settled" (seed: u16) {
   var rng = random.new(seed)
-  white = white_mixture(machines(edit rng, 100), edit rng)
+  white = white_mixture(sine_saw_and_knocks(edit rng, 100), edit rng)
   start = random_start(3, edit rng)
 
   // Of two iterations, the second takes a quarter of a step.
@@ -142,7 +144,7 @@ test "outputs that collapse into one another haven't settled" {
 
 test "a restart on clear sources goes on until a further step would change nothing" {
   var rng = random.new(each(0..10))
-  white = white_mixture(machines(edit rng, 300), edit rng)
+  white = white_mixture(sine_saw_and_knocks(edit rng, 300), edit rng)
   found = untimed_restart(white, random_start(3, edit rng), 200).map(output => output.direction)
   expect matrix.nearest_rotation(moved(white, found, 1.0)) is some(next)
     and helpers.rows_are_near(next, found, 1e-9)

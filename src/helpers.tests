@@ -40,6 +40,13 @@ pub fn mix(mixing: Rows, signals: Rows) -> Rows {
   })
 }
 
+pub const two_sensors: Rows = [[1.0, 0.6], [0.4, 1.0]]
+
+pub fn scaled(rows: Rows, factor: F64) -> Rows { rows.map(row => row.map(value => factor * value)) }
+
+// The matrix that turns two signals by this angle.
+pub fn turning(angle: F64) -> Rows { [[angle.cos(), -angle.sin()], [angle.sin(), angle.cos()]] }
+
 pub fn mean(samples: [F64]) -> F64 { samples.sum() / F64(samples.size) }
 
 // Whether the signals are uncorrelated, with mean 0 and variance 1.
@@ -65,9 +72,8 @@ pub fn has_signal(signals: Rows, wanted: [F64], min_correlation: F64) -> Bool {
   signals.any(signal => correlation(signal, wanted).abs() >= min_correlation)
 }
 
-// A sine wave, a sawtooth and random knocks. The first two are flatter than a bell, and the last is
-// more peaked.
-pub fn machines(edit rng: random.Rng, size: Size) -> Rows {
+// The first two are flatter than a bell, and the random knocks are more peaked.
+pub fn sine_saw_and_knocks(edit rng: random.Rng, size: Size) -> Rows {
   [
     List.filled_by(size, at => (0.31 * F64(at)).sin()),
     List.filled_by(size, at => F64(at % 37) / 18.0 - 1.0),
@@ -81,3 +87,5 @@ pub fn switches(count: Size) -> Rows {
     List.filled_by(1 << count, at => if ((at >> bit) & 1) == 0 { 1.0 } else { -1.0 })
   })
 }
+
+expect switches(2) == [[1.0, -1.0, 1.0, -1.0], [1.0, 1.0, -1.0, -1.0]]

@@ -1,12 +1,10 @@
 import math { tau }
 import random
-import ./helpers { Rows, bell_shaped, dot, mix, rows_are_near }
+import ./helpers { Rows, bell_shaped, dot, mix, rows_are_near, turning }
 
 fn Timing.is_near(self, other: Timing) -> Bool {
   every at, each in @correlations { rows_are_near(each, other.correlations[at], 1e-9) }
 }
-
-fn turning(angle: F64) -> Rows { [[angle.cos(), -angle.sin()], [angle.sin(), angle.cos()]] }
 
 // Each has a whole number of cycles, so they're exactly white.
 fn tones(cycles: [F64]) -> Rows {

@@ -1,5 +1,5 @@
 import random
-import ./helpers { Rows, are_perpendicular, bell_shaped, has_signal, mix }
+import ./helpers { Rows, are_perpendicular, bell_shaped, has_signal, mix, turning }
 import ./whitening
 
 fn white(signals: Rows) -> Rows { whitening.whiten(signals, 1e-6).signals }
@@ -11,8 +11,6 @@ fn tones(speeds: [F64]) -> Rows {
 fn outputs_at(directions: Matrix, is_settled: Bool) -> List<Output> {
   directions.map(direction => Output { direction, is_settled })
 }
-
-fn turning(angle: F64) -> Rows { [[angle.cos(), -angle.sin()], [angle.sin(), angle.cos()]] }
 
 fn unblended(outputs: [Output], signals: Rows, max_iterations: Int = 200) -> List<Output> {
   unblend(outputs, signals, Timing(signals), max_iterations)

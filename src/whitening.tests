@@ -1,5 +1,7 @@
 import random
-import ./helpers { Rows, are_near, are_white, bell_shaped, distance, mix, rows_are_near }
+import ./helpers {
+  Rows, are_near, are_white, bell_shaped, distance, mix, rows_are_near, scaled, switches,
+}
 
 type Count = Int where 1 <= it <= 6
 
@@ -63,10 +65,9 @@ test "a channel's units don't decide whether it counts" {
 // The middle channel leaves under 0.3 of the others unexplained, but they don't do that for each
 // other. So the count depends on which is taken first.
 test "a channel's units don't decide which of several equally clear channels is taken first" {
-  signals: Rows = [[1.0, -1.0, 1.0, -1.0], [1.0, 1.0, -1.0, -1.0]]
   scale = F64(each(1..40))
-  expect whiten(mix([[scale, 0.0], [1.0, 0.25], [1.0, -0.25]], signals), 0.3).signals.size == 1
-  expect whiten(mix([[1.0, 0.25], [scale, 0.0], [1.0, -0.25]], signals), 0.3).signals.size == 2
+  expect whiten(mix([[scale, 0.0], [1.0, 0.25], [1.0, -0.25]], switches(2)), 0.3).signals.size == 1
+  expect whiten(mix([[1.0, 0.25], [scale, 0.0], [1.0, -0.25]], switches(2)), 0.3).signals.size == 2
 }
 
 test "a channel's units never change the count" (seed: u32, sensors: Count, sources: Count) {
@@ -82,8 +83,7 @@ test "a channel's units never change the count" (seed: u32, sensors: Count, sour
 }
 
 test "a faint difference counts only above the noise floor, and is reported below it" {
-  signals: Rows = [[1.0, -1.0, 1.0, -1.0], [1.0, 1.0, -1.0, -1.0]]
-  channels = mix([[1.0, 0.0], [1.0, 1e-7]], signals)
+  channels = mix([[1.0, 0.0], [1.0, 1e-7]], switches(2))
   kept = whiten(channels, 0.9e-7)
   expect kept.signals.size == 2 and are_white(kept.signals)
 
@@ -93,7 +93,7 @@ test "a faint difference counts only above the noise floor, and is reported belo
 
 test "the weakest direction is the one that's dropped" {
   scale = each(1.0, 1e-200, 1e200)
-  signals: Rows = [[scale, -scale, scale, -scale], [scale, scale, -scale, -scale]]
+  signals = scaled(switches(2), scale)
 
   // The first signal is along (3, 4) with strength 1, and the second along (4, -3) with strength 5.
   var whitened = whiten(mix([[0.6, 4.0], [0.8, -3.0]], signals), 1e-6)
@@ -103,8 +103,7 @@ test "the weakest direction is the one that's dropped" {
 }
 
 test "a direction is as strong as the length of its weights, and not the largest of them" {
-  signals: Rows = [[1.0, -1.0, 1.0, -1.0], [1.0, 1.0, -1.0, -1.0]]
-  var whitened = whiten(mix([[5.0, 0.0], [0.0, 4.0], [0.0, 4.0]], signals), 1e-6)
+  var whitened = whiten(mix([[5.0, 0.0], [0.0, 4.0], [0.0, 4.0]], switches(2)), 1e-6)
   whitened.keep_strongest(1)
   expect are_near(whitened.discarded, [5.0, 0.0, 0.0], 1e-12)
 }
@@ -143,9 +142,9 @@ test "a huge channel's size doesn't change what's dropped" (
   var rng = random.new(seed)
   (channels, huge) = (bell_shaped(edit rng, 7, 20), rng.below(7))
   [modest, extreme] = [9, 9 + digits].map(power => {
-    var scaled = copy channels
-    for edit sample in scaled[huge] { sample *= F64(10).powi(power) }
-    var whitened = whiten(scaled, 1e-6)
+    var enlarged = copy channels
+    for edit sample in enlarged[huge] { sample *= F64(10).powi(power) }
+    var whitened = whiten(enlarged, 1e-6)
     whitened.keep_strongest(kept)
     whitened.discarded.remove(huge)
     whitened.discarded

@@ -4,11 +4,12 @@
 import math { tau }
 import random
 import unmix { Separation }
-import ../src/helpers { Rows, are_near, bell_shaped, correlation, distance, has_signal, mean, mix }
+import ../src/helpers {
+  Rows, are_near, bell_shaped, correlation, distance, has_signal, mean, mix, two_sensors,
+}
 import ./workshop
 
 const length = 8000
-const two_sensors: Rows = [[1.0, 0.6], [0.4, 1.0]]
 
 fn motor(speed: F64, size: Size = length) -> List<F64> {
   List.filled_by(size, at => (speed * F64(at)).sin())

@@ -3,7 +3,7 @@
 
 import random
 import unmix { Options }
-import ../src/helpers { Rows, are_near, correlation, dot, mix, rows_are_near }
+import ../src/helpers { Rows, are_near, correlation, dot, mix, rows_are_near, switches }
 
 fn signals_of(channels: Rows, seed: Int) -> Rows {
   var rng = random.new(seed)
@@ -18,13 +18,11 @@ fn check_seeds_agree(channels: Rows) {
 }
 
 test "any two sources with small whole weights of one length keep their order and signs" {
-  switches: Rows = [[1.0, -1.0, 1.0, -1.0], [1.0, 1.0, -1.0, -1.0]]
-
   // These are all the weights from -3 to 3 in three channels, up to their sign.
   all = List.filled_by(171, n => [n % 7, n / 7 % 7, n / 49].map(digit => F64(digit - 3)))
   for at, a in all {
     for b in all[..at].filter(b => dot(b, b) == dot(a, a)) {
-      check_seeds_agree(mix(List.filled_by(3, channel => [a[channel], b[channel]]), switches))
+      check_seeds_agree(mix(List.filled_by(3, channel => [a[channel], b[channel]]), switches(2)))
     }
   }
 }

@@ -3,7 +3,7 @@
 import random
 import unmix
 import ../src/helpers {
-  Rows, are_near, bell_shaped, correlation, distance, mean, mix, rows_are_near,
+  Rows, are_near, bell_shaped, correlation, distance, mean, mix, rows_are_near, switches,
 }
 import ./workshop { first_recording, heard, later_machines, machines, separated, signals_of }
 
@@ -185,24 +185,23 @@ test "a sample whose signal could overflow is refused" {
   expect fit.apply([[0.0, each(1.01e7, -1.01e7)]]) fails :too_far(1)
 }
 
-const tiny_switches: Rows = [[2e-300, -2e-300, 2e-300, -2e-300], [1e-300, 1e-300, -1e-300, -1e-300]]
+fn tiny_switches() -> Rows { mix([[2e-300, 0.0], [0.0, 1e-300]], switches(2)) }
 
 test "the limit is on the sum of a moment's signals, whatever their signs" {
-  fit = separated(tiny_switches).fit()
+  fit = separated(tiny_switches()).fit()
   expect fit.apply([[0.98e7], [-0.49e7]]) succeeds
   expect fit.apply([[1.02e7], [-0.51e7]]) fails :too_far(0)
 }
 
 test "a component that max_sources drops is refused only if it overflows" {
-  fit = separated(tiny_switches, unmix.Options { max_sources: 1 }).fit()
+  fit = separated(tiny_switches(), unmix.Options { max_sources: 1 }).fit()
   expect fit.apply([[0.0], [1e8]]).discarded == [0.0, 1e8]
   expect fit.apply([[0.0], [1e9]]) fails :too_far(0)
 }
 
 // The channels were almost copies, so a difference between them is a huge amount of both sources.
 test "a sample whose signals are finite is refused if a rebuilt channel could overflow" {
-  (a, b) = ([1.0, -1.0, 1.0, -1.0], [1.0, 1.0, -1.0, -1.0])
-  channels = mix([[1e299, 1e299], [1e299, 1.00000001e299]], [a, b])
+  channels = mix([[1e299, 1e299], [1e299, 1.00000001e299]], switches(2))
   fit = separated(channels, unmix.Options { noise_floor: 1e-9 }).fit()
   expect fit.apply([[0.0, 1e300], [0.0, -1e300]]) fails :too_far(1)
   expect fit.apply([[1e298], [-1e298]]).without([0]).all(samples => samples[0].is_finite())

@@ -3,10 +3,9 @@
 import math
 import random
 import unmix { Source }
-import ../src/helpers { Rows, bell_shaped, correlation, mix }
+import ../src/helpers { Rows, bell_shaped, correlation, mix, two_sensors }
 
 const length = 8000
-const two_sensors: Rows = [[1.0, 0.6], [0.4, 1.0]]
 
 // In radians a sample. None is a simple multiple of another, so the motors aren't in step.
 const speeds = [0.83, 0.47, 0.293, 1.131]

@@ -3,23 +3,16 @@
 import random
 import unmix { Options, Source }
 import ../src/helpers { Rows, bell_shaped, has_signal, mix, rows_are_near }
+import ./workshop
 
 const length = 8000
-
-fn three_machines() -> Rows {
-  [
-    List.filled_by(length, at => (0.31 * F64(at)).sin()),
-    List.filled_by(length, at => F64(at % 37) / 18.0 - 1.0),
-    List.filled_by(length, at => if at % 101 < 30 { 1.0 } else { 0.0 }),
-  ]
-}
 
 fn Source.is_one_of(self, signals: Rows) -> Bool { has_signal(signals, @signal, 0.98) }
 
 test "of eight noisy sensors that hear three machines, five sources are noise" {
   set_time_limit(120s)
   var rng = random.new(each(1, 2))
-  machines = three_machines()
+  machines = workshop.machines(0, length)
   channels = mix(bell_shaped(edit rng, 8, 3), machines)
     .map(channel => channel.map(sample => sample + 0.05 * rng.normal()))
   separation = unmix.separate(channels, edit rng)
@@ -36,8 +29,8 @@ test "of eight noisy sensors that hear three machines, five sources are noise" {
 test "the rush of a fan beside two machines is noise-like and reliable" {
   var rng = random.new(each(1..4))
   fan = bell_shaped(edit rng, 1, length)
-  truth = three_machines()[..2] + fan
-  channels = mix([[1.0, 0.6, 0.3], [0.4, 1.0, -0.5], [-0.3, 0.5, 0.8]], truth)
+  truth = workshop.machines(0, length)[..2] + fan
+  channels = workshop.heard(truth)
   sources = unmix.separate(channels, edit rng).sources
   expect sources.size == 3
   for source in sources {
@@ -48,7 +41,7 @@ test "the rush of a fan beside two machines is noise-like and reliable" {
 
 test "two fans beside a machine aren't reliable, even if they recur every time" {
   var rng = random.new(1)
-  machine = three_machines()[..1]
+  machine = workshop.machines(0, length)[..1]
   channels = mix(bell_shaped(edit rng, 3, 3), machine + bell_shaped(edit rng, 2, length))
   sources = unmix.separate(channels, edit rng).sources
   expect sources.size == 3 and sources.all(source => source.recurrences == 10)
@@ -67,10 +60,10 @@ test "one channel of noise is noise-like, and reliable if it recurs" {
 // square root of its length, so it passes the cutoffs of 4, 4.83 and 5.46 at 29, 43 and 54 samples.
 test "the cutoff goes by the number of sources, and a short recording may not pass it" {
   (count, size) = (each(1, 2, 3), 8 * each(1..=7))
-  switches =
+  channels =
     List.filled_by(3, bit => List.filled_by(size, at => F64((3 - bit) * ((at >> bit) & 1))))
   var rng = random.new(1)
-  sources = unmix.separate(switches, edit rng, Options { max_sources: count }).sources
+  sources = unmix.separate(channels, edit rng, Options { max_sources: count }).sources
   expect sources.size == count
   expect sources.all(source => source.is_noise_like == (size < [29, 43, 54][count - 1]))
 }
