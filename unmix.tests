@@ -2,14 +2,10 @@ import ./src/helpers {
   Rows, are_near, are_white, bell_shaped, correlation, distance, mix, rows_are_near, scaled,
   sine_saw_and_knocks, switches,
 }
+import ./tests/separating { separated, signals_of }
 
 // Each row is a sensor. The machines' variances are about 1/2, 1/3 and 1.
 const mixing: Rows = [[6.0, 2.0, -0.3], [-3.0, 3.0, 0.5], [2.0, -1.0, 0.8]]
-
-fn separated(channels: Rows, options: Options = Options {}, seed: Int = 1) -> Separation {
-  var rng = random.new(seed)
-  separate(channels, edit rng, options)
-}
 
 fn true_sources(size: Size = 1000) -> Rows {
   var rng = random.new(7)
@@ -20,13 +16,11 @@ fn with_offsets(channels: Rows) -> Rows {
   List.filled_by(channels.size, at => channels[at].map(sample => sample + 10.0 * F64(at) - 5.0))
 }
 
-fn Separation.signals(self) -> Rows { @sources.map(source => source.signal) }
-
 test "three machines are recovered from three sensors, and all are reliable" (seed: u16) {
   truth = true_sources()
   separation = separated(mix(mixing, truth), seed: seed)
-  expect separation.sources.size == 3 and are_white(separation.signals())
-  expect truth.all(signal => helpers.has_signal(separation.signals(), signal, 0.995))
+  expect separation.sources.size == 3 and are_white(signals_of(separation))
+  expect truth.all(signal => helpers.has_signal(signals_of(separation), signal, 0.995))
   for source in separation.sources {
     expect source.is_reliable and source.recurrences == 10 and source.stability() > 0.9999
   }
@@ -60,14 +54,14 @@ test "the sources come strongest first, with their largest weight positive" (see
 test "other random numbers give the same sources, in the same order" (seed: u16) {
   channels = mix(mixing, true_sources(300))
   (first, second) = (separated(channels), separated(channels, seed: seed))
-  expect rows_are_near(first.signals(), second.signals(), 1e-4)
+  expect rows_are_near(signals_of(first), signals_of(second), 1e-4)
 }
 
 test "of two weights that are equally large, the first is positive" {
   sign = each(1.0, -1.0)
   separation = separated([[sign, -sign], [-sign, sign]], seed: each(0..4))
   expect separation.sources.map(source => source.weights) == [[1.0, -1.0]]
-  expect separation.signals() == [[sign, -sign]]
+  expect signals_of(separation) == [[sign, -sign]]
 }
 
 test "a pair of sensors that mirror each other doesn't leave the sign to chance" (seed: u16) {
@@ -94,13 +88,13 @@ test "sources that are equally strong don't leave the order to chance" (seed: u1
   // Channels that are already white hold every source with a strength of 1.
   white = whitening.whiten(mix(mixing, true_sources(300)), 1e-6).signals
   (first, second) = (separated(white), separated(white, seed: seed))
-  expect rows_are_near(first.signals(), second.signals(), 1e-4)
+  expect rows_are_near(signals_of(first), signals_of(second), 1e-4)
   expect have_strength_of_1(second.sources)
 }
 
 test "of two sources that are equally strong, the one in the earlier channel comes first" {
   channels = switches(2)
-  expect rows_are_near(separated(channels, seed: each(0..8)).signals(), channels, 1e-6)
+  expect rows_are_near(signals_of(separated(channels, seed: each(0..8))), channels, 1e-6)
 }
 
 // The sources swap parts halfway through, and their strengths differ only by what the seed leaves.
@@ -111,14 +105,14 @@ test "strengths that tie don't leave the order to chance" {
   channels = mix([[near, far], [far, near]], [parts[0] + parts[1], parts[1] + parts[0]])
   options = Options { restarts: 3 }
   (first, second) = (separated(channels, options, 0), separated(channels, options, each(1..4)))
-  expect rows_are_near(first.signals(), second.signals(), 1e-4)
+  expect rows_are_near(signals_of(first), signals_of(second), 1e-4)
 }
 
 // Both have a length of 5, and 5 + 0 / 2 is 3 + 4 / 2.
 test "weights of (5, 0) and (3, 4) don't leave the order to chance" {
   channels = mix([[5.0, 3.0], [0.0, 4.0]], switches(2))
   (first, second) = (separated(channels), separated(channels, seed: each(0..10)))
-  expect rows_are_near(first.signals(), second.signals(), 1e-4)
+  expect rows_are_near(signals_of(first), signals_of(second), 1e-4)
 }
 
 test "equally strong sources are ordered by the sum of weights[i] / (i + pi)" (seed: u16) {
@@ -213,7 +207,7 @@ test "max_sources drops the sensors' own noise" {
   channels = mix(sensors, truth + bell_shaped(edit rng, 2, 1000))
   separation = separated(channels, Options { max_sources: 3 })
   expect separation.independent_channels == 5 and separation.sources.size == 3
-  expect truth.all(signal => helpers.has_signal(separation.signals(), signal, 0.995))
+  expect truth.all(signal => helpers.has_signal(signals_of(separation), signal, 0.995))
   expect separation.discarded[4].is_near(0.01, 0.001)
 }
 

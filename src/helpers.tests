@@ -40,6 +40,11 @@ pub fn mix(mixing: Rows, signals: Rows) -> Rows {
   })
 }
 
+// Returns what random sensors hear, with one more of them than there are signals.
+pub fn heard_anyhow(signals: Rows, edit rng: random.Rng) -> Rows {
+  mix(bell_shaped(edit rng, signals.size + 1, signals.size), signals)
+}
+
 pub const two_sensors: Rows = [[1.0, 0.6], [0.4, 1.0]]
 
 pub fn scaled(rows: Rows, factor: F64) -> Rows { rows.map(row => row.map(value => factor * value)) }

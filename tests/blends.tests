@@ -5,8 +5,10 @@ import math { tau }
 import random
 import unmix { Separation }
 import ../src/helpers {
-  Rows, are_near, bell_shaped, correlation, distance, has_signal, mean, mix, two_sensors,
+  Rows, are_near, bell_shaped, correlation, distance, has_signal, heard_anyhow, mean, mix,
+  two_sensors,
 }
+import ./separating { check_recovered, reliable_signals, separated }
 import ./workshop
 
 const length = 8000
@@ -50,19 +52,6 @@ fn with_noise(channels: Rows, deviation: F64, edit rng: random.Rng) -> Rows {
   channels.map(samples => samples.map(sample => sample + deviation * rng.normal()))
 }
 
-fn separated(machines: Rows, seed: Int = 1) -> Separation {
-  var rng = random.new(seed)
-  unmix.separate(mix(two_sensors, machines), edit rng)
-}
-
-fn reliable_signals(separation: Separation) -> Rows {
-  separation.sources.filter(source => source.is_reliable).map(source => source.signal)
-}
-
-fn check_recovered(machines: Rows, separation: Separation) {
-  expect machines.all(machine => has_signal(reliable_signals(separation), machine, 0.99))
-}
-
 fn check_no_reliable_blend(machines: Rows, separation: Separation) {
   expect reliable_signals(separation).all(signal => has_signal(machines, signal, 0.95))
 }
@@ -74,7 +63,7 @@ fn centered(samples: [F64]) -> List<F64> {
 
 // The second machine is the stronger, so it's source 0.
 fn check_told_apart(machines: Rows, weights: Rows) {
-  separation = separated(machines, seed: each(1..=5))
+  separation = separated(mix(two_sensors, machines), seed: each(1..=5))
   expect separation.sources.size == 2
   for at, source in separation.sources {
     expect source.is_reliable and correlation(source.signal, machines[1 - at]) >= 0.99
@@ -92,29 +81,27 @@ test "two motors that start together are told apart" {
 test "two motors are recovered, whenever they start" {
   start = 400 * each(0..=18)
   motors = only_while([motor(0.83), motor(0.47)], at => at >= start)
-  check_recovered(motors, separated(motors))
+  check_recovered(motors, separated(mix(two_sensors, motors)), closely: 0.99)
 }
 
 test "two motors that keep starting and stopping together are recovered" {
   on_for = 100 * each(1..=9)
   motors = only_while([motor(0.83), motor(0.47)], at => at % 1000 < on_for)
-  check_recovered(motors, separated(motors))
+  check_recovered(motors, separated(mix(two_sensors, motors)), closely: 0.99)
 }
 
 test "three machines that start together are recovered from noisy sensors" {
   var rng = random.new(each(1..=3))
   machines = only_while(workshop.machines(0, length), at => at >= 4000)
-  check_recovered(
-    machines,
-    workshop.separated(with_noise(workshop.heard(machines), 0.02, edit rng)),
-  )
+  channels = with_noise(workshop.heard(machines), 0.02, edit rng)
+  check_recovered(machines, separated(channels), closely: 0.99)
 }
 
 test "machines that start late are recovered, though the sensors' noise fills most of the time" {
   var rng = random.new(1)
   machines = only_while(workshop.machines(0, length), at => at >= 6000)
   channels = with_noise(workshop.heard(machines), 0.02, edit rng)
-  check_recovered(machines, workshop.separated(channels))
+  check_recovered(machines, separated(channels), closely: 0.99)
 }
 
 test "two motors that knock are told apart" {
@@ -125,17 +112,17 @@ test "two motors that knock are told apart" {
 test "a motor that knocks is told from a fan" {
   (knock, period) = each((13.0, 1000), (25.0, 4000))
   machines = [knocking(motor(0.83), knock, period), fan(each(2..=4))]
-  check_recovered(machines, separated(machines))
+  check_recovered(machines, separated(mix(two_sensors, machines)), closely: 0.99)
 }
 
 test "a motor that surges is told from a fan" {
   machines = [surging(motor(0.83), 4.8, 1000), fan(each(2, 3, 5056, 5116))]
-  check_recovered(machines, separated(machines))
+  check_recovered(machines, separated(mix(two_sensors, machines)), closely: 0.99)
 }
 
 test "no size of knock makes a reliable blend with a fan" {
   machines = [knocking(motor(0.83), F64(each(0..=40)), each(1000, 4000)), fan(2)]
-  check_no_reliable_blend(machines, separated(machines))
+  check_no_reliable_blend(machines, separated(mix(two_sensors, machines)))
 }
 
 test "hum is told from its second harmonic" {
@@ -147,7 +134,7 @@ test "hum and a harmonic of any phase are recovered" {
   (hum, harmonic, rate) = each((50, 150, 400), (50, 100, 250), (50, 100, 500), (60, 120, 600))
   phase = tau * F64(each(0..120)) / 120.0
   tones = [tone(hum, rate, 0.0, 4000), tone(harmonic, rate, phase, 4000)]
-  check_recovered(tones, separated(tones))
+  check_recovered(tones, separated(mix(two_sensors, tones)), closely: 0.99)
 }
 
 // README.md warns of this.
@@ -158,7 +145,7 @@ test "hum that reaches each sensor at its own phase is two sources, and both hav
     List.filled_by(length, at => wanted[sensor][at] + (0.31 * F64(at) + F64(sensor)).sin())
   })
 
-  separation = workshop.separated(channels)
+  separation = separated(channels)
   expect separation.sources.size == 3 and separation.sources[0].is_reliable
   expect correlation(separation.sources[0].signal, sawtooth).abs() >= 0.99
   expect worst_distance(separation.without([1, 2]), wanted) <= 0.02
@@ -180,7 +167,7 @@ test "two pumps that take turns are recovered" {
     List.filled_by(3000, at => if (at + delay) % period < on_for { 1.0 } else { 0.0 })
   })
 
-  check_recovered(pumps, separated(pumps))
+  check_recovered(pumps, separated(mix(two_sensors, pumps)), closely: 0.99)
 }
 
 // Outputs that are stopped early haven't settled, and mustn't be taken to be circling a source.
@@ -190,7 +177,7 @@ test "two pumps that take turns aren't reliable if the restarts are cut short" {
   })
 
   options = unmix.Options { max_iterations: each(2, 3) }
-  sources = workshop.separated(mix(two_sensors, pumps), options).sources
+  sources = separated(mix(two_sensors, pumps), options).sources
   expect sources.size == 2 and sources.all(source => not source.is_reliable)
 }
 
@@ -200,7 +187,7 @@ test "two motors of one speed that take turns are recovered" {
     only_while([motor(0.83, 3000)], at => (at + delay) % period < period / 10)
   })
 
-  check_recovered(motors, separated(motors))
+  check_recovered(motors, separated(mix(two_sensors, motors)), closely: 0.99)
 }
 
 // They're loud together, as blends of machines that start together are, but their link is weaker.
@@ -209,8 +196,7 @@ test "two motors of one speed whose spells overlap are recovered" {
     only_while([motor(0.83)], at => at % period < on_for)
   })
 
-  signals = reliable_signals(separated(motors))
-  expect motors.all(each => has_signal(signals, each, 0.98))
+  check_recovered(motors, separated(mix(two_sensors, motors)), closely: 0.98)
 }
 
 test "a hiss and its echo are recovered" {
@@ -218,7 +204,7 @@ test "a hiss and its echo are recovered" {
   hiss = List.filled_by(3000, _ => rng.float())
   delay = each(1, 2, 34)
   machines = [hiss, hiss[delay..] + hiss[..delay]]
-  check_recovered(machines, separated(machines))
+  check_recovered(machines, separated(mix(two_sensors, machines)), closely: 0.99)
 }
 
 // The rest draw machines of each kind, and any sensors. Drawn numbers lean toward the ends of their
@@ -234,8 +220,8 @@ fn any_motors(count: Size, edit rng: random.Rng) -> Rows {
 }
 
 // Few restarts keep these quick. Now and then a single one misses, which the rating allows for.
-fn heard_anyhow(machines: Rows, edit rng: random.Rng) -> Separation {
-  channels = mix(bell_shaped(edit rng, machines.size + 1, machines.size), machines)
+fn separated_anyhow(machines: Rows, edit rng: random.Rng) -> Separation {
+  channels = heard_anyhow(machines, edit rng)
   unmix.separate(channels, edit rng, unmix.Options { restarts: 3, required_restarts: 2 })
 }
 
@@ -244,7 +230,7 @@ test "any motors that run only together are recovered" (seed: u32, count: Severa
   period = 1000 + rng.below(3001)
   off_for = period * rng.below(91) / 100
   motors = only_while(any_motors(count, edit rng), at => at % period >= off_for)
-  check_recovered(motors, heard_anyhow(motors, edit rng))
+  check_recovered(motors, separated_anyhow(motors, edit rng), closely: 0.99)
 }
 
 // At these sizes, a knock or a surge brings a motor's values close to a bell's.
@@ -258,7 +244,7 @@ test "no motors that knock or surge come back as a reliable blend" (seed: u32, h
   })
 
   if has_fan { machines[1] = bell_shaped(edit rng, 1, 4000)[0] }
-  check_no_reliable_blend(machines, heard_anyhow(machines, edit rng))
+  check_no_reliable_blend(machines, separated_anyhow(machines, edit rng))
 }
 
 test "any tones that repeat together within a few samples are recovered" (
@@ -270,8 +256,8 @@ test "any tones that repeat together within a few samples are recovered" (
   var multiples = List.filled_by((period - 1) / 2, at => at + 1)
   rng.shuffle(edit multiples)
   tones = multiples[..count].map(multiple => tone(multiple, period, tau * rng.float(), 2000))
-  signals = reliable_signals(heard_anyhow(tones, edit rng))
 
   // A trace of a third tone can hide a slight blend of two that are close in pitch.
-  expect tones.all(each => has_signal(signals, each, if count == 2 { 0.99 } else { 0.97 }))
+  closely = if count == 2 { 0.99 } else { 0.97 }
+  check_recovered(tones, separated_anyhow(tones, edit rng), closely)
 }

@@ -4,16 +4,16 @@
 import random
 import unmix { Options }
 import ../src/helpers { Rows, are_near, correlation, dot, mix, rows_are_near, switches }
+import ./separating { separated, signals_of }
 
-fn signals_of(channels: Rows, seed: Int) -> Rows {
-  var rng = random.new(seed)
-  unmix.separate(channels, edit rng, Options { restarts: 3 }).sources.map(source => source.signal)
+fn signals_from_seed(channels: Rows, seed: Int) -> Rows {
+  signals_of(separated(channels, Options { restarts: 3 }, seed))
 }
 
 fn check_seeds_agree(channels: Rows) {
-  first = signals_of(channels, 0)
+  first = signals_from_seed(channels, 0)
   for seed in 1..4 {
-    expect rows_are_near(signals_of(channels, seed), first, 1e-4)
+    expect rows_are_near(signals_from_seed(channels, seed), first, 1e-4)
   }
 }
 
@@ -39,8 +39,8 @@ fn like_machines(seed: Int) -> Rows {
 
 test "two like machines between two like sensors keep their order and signs" {
   channels = like_machines(each(0..200))
-  first = signals_of(channels, 0)
-  for at, signal in signals_of(channels, each(1..4)) {
+  first = signals_from_seed(channels, 0)
+  for at, signal in signals_from_seed(channels, each(1..4)) {
     expect correlation(signal, first[at]) > 0.99999999
   }
 }
@@ -49,7 +49,7 @@ test "two like machines between two like sensors keep their order and signs" {
 // second one here does. Seeds then find different sources, which no order could line up.
 test "seeds that find the same like machines give them the same order and signs" (seed: u32) {
   channels = like_machines(each<Int>(seed, 1_350_411_263))
-  (first, second) = (signals_of(channels, 0), signals_of(channels, each(1..4)))
+  (first, second) = (signals_from_seed(channels, 0), signals_from_seed(channels, each(1..4)))
   either_way = second + second.map(signal => signal.map(sample => -sample))
   if first.all(signal => either_way.any(other => are_near(signal, other, 1e-7))) {
     expect rows_are_near(first, second, 1e-7)

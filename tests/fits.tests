@@ -5,7 +5,8 @@ import unmix
 import ../src/helpers {
   Rows, are_near, bell_shaped, correlation, distance, mean, mix, rows_are_near, switches,
 }
-import ./workshop { first_recording, heard, later_machines, machines, separated, signals_of }
+import ./separating { separated, signals_of }
+import ./workshop { first_recording, heard, later_machines, machines }
 
 test "a fit holds what its separation learned, and gives it the same samples again" {
   separation = separated(first_recording())

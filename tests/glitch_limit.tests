@@ -3,9 +3,8 @@
 import random
 import unmix { GlitchLimit, Options, Separation, Stretch }
 import ../src/helpers { Rows, are_near, bell_shaped, correlation, rows_are_near }
-import ./workshop {
-  cut, first_recording, heard, machines, separated, signals_of, with_glitches, with_spare_sensor,
-}
+import ./separating { separated, signals_of }
+import ./workshop { cut, first_recording, heard, machines, with_glitches, with_spare_sensor }
 
 fn limited(channels: Rows, limit: GlitchLimit, skipped: List<Stretch> = []) -> Separation {
   separated(channels, Options { glitch_limit: limit, skipped })

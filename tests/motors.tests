@@ -2,8 +2,9 @@
 
 import math
 import random
-import unmix { Source }
-import ../src/helpers { Rows, bell_shaped, correlation, mix, two_sensors }
+import unmix { Separation }
+import ../src/helpers { Rows, correlation, heard_anyhow, mix, two_sensors }
+import ./separating { check_recovered, separated, signals_of }
 
 const length = 8000
 
@@ -41,33 +42,30 @@ fn motor(shape: Shape, speed: F64, percent_on: Percent, edit rng: random.Rng) ->
   samples[..length]
 }
 
-fn Source.is_recovery_of(self, machine: [F64]) -> Bool {
-  @is_reliable and not @is_noise_like and correlation(@signal, machine).abs() >= 0.98
-}
-
-fn check_recovered(machines: Rows, mixing: Rows, edit rng: random.Rng) {
-  sources = unmix.separate(mix(mixing, machines), edit rng).sources
-  expect machines.all(machine => sources.any(source => source.is_recovery_of(machine)))
+fn check_motors(motors: Rows, separation: Separation) {
+  check_recovered(motors, separation, closely: 0.98)
+  expect separation.sources.all(source => not source.is_noise_like)
 }
 
 test "two motors that each run 60% of the time are told apart" {
   (a, b) = (regular_motor(:sine, 0.83, 600, 1000), regular_motor(:sine, 0.47, 780, 1300))
-  var rng = random.new(each(1, 2, 3))
-  sources = unmix.separate(mix(two_sensors, [a, b]), edit rng).sources
-  expect sources.size == 2 and sources[0].is_recovery_of(b) and sources[1].is_recovery_of(a)
+  separation = separated(mix(two_sensors, [a, b]), seed: each(1, 2, 3))
+  check_motors([a, b], separation)
+  expect signals_of(separation) is [first, second]
+    and correlation(first, b).abs() >= 0.98
+    and correlation(second, a).abs() >= 0.98
 }
 
 test "two sawtooth motors that each run 68% of the time are told apart" {
   motors = [regular_motor(:sawtooth, 0.83, 204, 300), regular_motor(:sawtooth, 0.47, 476, 700)]
-  var rng = random.new(1)
-  check_recovered(motors, two_sensors, edit rng)
+  check_motors(motors, separated(mix(two_sensors, motors)))
 }
 
 test "a pair of like motors is recovered, whatever their shape and however much they run" {
   (shape, percent_on) = (each(Shape.all), 10 + 2 * each(0..=40))
   var rng = random.new(percent_on)
   motors = speeds[..2].map(speed => motor(shape, speed, percent_on, edit rng))
-  check_recovered(motors, two_sensors, edit rng)
+  check_motors(motors, unmix.separate(mix(two_sensors, motors), edit rng))
 }
 
 // Drawn numbers lean toward the ends of their ranges, and the hard shares are in the middle, so the
@@ -78,5 +76,6 @@ test "any motors are recovered, from any sensors" (seed: u32, count: Several) {
     motor(Shape.all[rng.below(3)], speed, 10 + rng.below(81), edit rng)
   })
 
-  check_recovered(motors, bell_shaped(edit rng, count + 1, count), edit rng)
+  channels = heard_anyhow(motors, edit rng)
+  check_motors(motors, unmix.separate(channels, edit rng))
 }

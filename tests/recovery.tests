@@ -3,19 +3,19 @@
 
 import random
 import unmix
-import ../src/helpers { Rows, bell_shaped, has_signal, mix }
+import ../src/helpers { Rows, heard_anyhow }
+import ./separating { check_recovered }
 
 type Percent = Int where 5 <= it <= 95
 type Several = Int where 2 <= it <= 4
 
 const length = 1500
 
-fn check_recovered(machines: Rows, edit rng: random.Rng) {
-  channels = mix(bell_shaped(edit rng, machines.size + 1, machines.size), machines)
-  sources = unmix.separate(channels, edit rng).sources
-  signals = sources.map(source => source.signal)
-  expect machines.all(machine => has_signal(signals, machine, 0.98))
-  for source in sources {
+fn check_with_any_sensors(machines: Rows, edit rng: random.Rng) {
+  channels = heard_anyhow(machines, edit rng)
+  separation = unmix.separate(channels, edit rng)
+  check_recovered(machines, separation, closely: 0.98)
+  for source in separation.sources {
     expect source.is_reliable and source.non_gaussianity() > 2.0 * F64(machines.size).sqrt()
   }
 }
@@ -27,12 +27,15 @@ fn switching(percent_on: Int, edit rng: random.Rng) -> List<F64> {
 test "a pair of like machines is recovered, however much of the time they run" {
   percent_on = 5 + 2 * each(0..=45)
   var rng = random.new(percent_on)
-  check_recovered(List.filled_by(2, _ => switching(percent_on, edit rng)), edit rng)
+  check_with_any_sensors(List.filled_by(2, _ => switching(percent_on, edit rng)), edit rng)
 }
 
 test "any machines that switch are recovered" (seed: u32, count: Several, percents: [Percent; 4]) {
   var rng = random.new(seed)
-  check_recovered(percents[..count].map(percent_on => switching(percent_on, edit rng)), edit rng)
+  check_with_any_sensors(
+    percents[..count].map(percent_on => switching(percent_on, edit rng)),
+    edit rng,
+  )
 }
 
 // These aren't quite independent, and a blend of them can be more lopsided than either.
@@ -41,5 +44,5 @@ test "a motor that turns in step with the hum is told from it" (seed: u32) {
   (multiple, phase) = (each(0.5, 1.5, 2.0, 3.0), 6.3 * rng.float())
   hum = List.filled_by(length, at => (0.31 * F64(at)).sin())
   motor = List.filled_by(length, at => (0.31 * multiple * F64(at) + phase).sin())
-  check_recovered([hum, motor], edit rng)
+  check_with_any_sensors([hum, motor], edit rng)
 }

@@ -3,7 +3,7 @@
 import random
 import unmix { Options, Separation }
 import ../src/helpers { Rows, are_white, bell_shaped, distance, mix }
-import ./workshop { signals_of }
+import ./separating { signals_of }
 
 type Few = Int where 1 <= it <= 5
 type Length = Int where 1 <= it <= 24
@@ -39,7 +39,7 @@ fn check_rules(channels: Rows, settings: Settings) -> Int {
   options = settings.options()
   separation = unmix.separate(channels, edit rng, options)
   expect separation.independent_channels <= min(channels.size, channels[0].size - 1)
-  expect are_white(separation.sources.map(source => source.signal))
+  expect are_white(signals_of(separation))
   cutoff = 2.0 + 2.0 * F64(separation.sources.size).sqrt()
   for source in separation.sources {
     expect source.weights.any(weight => weight >= (1.0 - 2e-6) * peak(source.weights))

@@ -4,7 +4,8 @@ import codec
 import crc
 import unmix { Fit, Options, ReadError }
 import ../src/envelope
-import ./workshop { first_recording, heard, machines, separated, signals_of, with_spare_sensor }
+import ./separating { separated, signals_of }
+import ./workshop { first_recording, heard, machines, with_spare_sensor }
 
 test "a saved fit is small, however long the recording was" {
   set_time_limit(120s)

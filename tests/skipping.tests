@@ -3,7 +3,8 @@
 import random
 import unmix { Options, Stretch }
 import ../src/helpers { Rows, are_white, bell_shaped, correlation, has_signal, rows_are_near }
-import ./workshop { cut, first_recording, machines, separated, signals_of, with_glitches }
+import ./separating { separated, signals_of }
+import ./workshop { cut, first_recording, machines, with_glitches }
 
 const glitches: List<Stretch> = [(490, 510), (3990, 4010)]
 

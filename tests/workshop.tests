@@ -1,7 +1,6 @@
 // Three machines and the three sensors that hear them, which several files of tests share.
 
-import random
-import unmix { Options, Separation, Stretch }
+import unmix { Stretch }
 import ../src/helpers { Rows, mix }
 
 // A sine wave, a sawtooth and a pump, from one time up to another.
@@ -27,15 +26,6 @@ pub fn with_spare_sensor() -> Rows {
 
 // The pump has become three times as loud.
 pub fn later_machines() -> Rows { machines(8000, 12_000, [1.0, 1.0, 3.0]) }
-
-pub fn separated(channels: Rows, options: Options = Options {}) -> Separation {
-  var rng = random.new(1)
-  unmix.separate(channels, edit rng, options)
-}
-
-pub fn signals_of(separation: Separation) -> Rows {
-  separation.sources.map(source => source.signal)
-}
 
 pub fn with_glitches(size: F64) -> Rows {
   var channels = first_recording()
