@@ -35,6 +35,9 @@ fn lean_to_first(weights: [F64]) -> F64 {
   total
 }
 
+expect lean_to_first([math.pi, -20.0 * (1.0 + math.pi), 300.0 * (2.0 + math.pi)])
+  .is_near(281.0, 1e-12)
+
 // The claims about these rules are written in terms of the definitions below.
 
 spec fn has_true_strength(source: Source) -> Bool {

@@ -33,9 +33,9 @@ pub fn bell_shaped(edit rng: random.Rng, rows: Size, columns: Size) -> Rows {
   List.filled_by(rows, _ => List.filled_by(columns, _ => rng.normal()))
 }
 
-// Returns a channel for each row of the mixing matrix, which has a column for each signal.
-pub fn mix(mixing: Rows, signals: Rows) -> Rows {
-  mixing.map(weights => {
+// Returns a channel for each sensor, which is a row with a weight for each signal.
+pub fn mix(sensors: Rows, signals: Rows) -> Rows {
+  sensors.map(weights => {
     List.filled_by(signals[0].size, at => dot(weights, signals.map(signal => signal[at])))
   })
 }
@@ -85,6 +85,15 @@ pub fn sine_saw_and_knocks(edit rng: random.Rng, size: Size) -> Rows {
     List.filled_by(size, _ => rng.normal().powi(3) / 4.0),
   ]
 }
+
+// One fixed recording of those.
+pub fn true_sources(size: Size = 1000) -> Rows {
+  var rng = random.new(7)
+  sine_saw_and_knocks(edit rng, size)
+}
+
+// Each row is a sensor that hears true_sources(), whose variances are about 1/2, 1/3 and 1.
+pub const mixing: Rows = [[6.0, 2.0, -0.3], [-3.0, 3.0, 0.5], [2.0, -1.0, 0.8]]
 
 // Every combination of on and off comes equally often, so these are exactly independent and white.
 pub fn switches(count: Size) -> Rows {

@@ -1,5 +1,5 @@
-// Checks from outside the package that machines aren't returned as blends, even where a blend is
-// less like a bell than they are.
+// Checks from outside the package that machines aren't returned as blends if they start together,
+// knock, surge, run in step or take turns. A blend of those can be less like a bell than they are.
 
 import math { tau }
 import random
@@ -8,7 +8,7 @@ import ../src/helpers {
   Rows, are_near, bell_shaped, correlation, distance, has_signal, heard_anyhow, mean, mix,
   two_sensors,
 }
-import ./separating { check_recovered, reliable_signals, separated }
+import ./separating { check_recovered, check_with_any_sensors, reliable_signals, separated }
 import ./workshop
 
 const length = 8000
@@ -135,6 +135,15 @@ test "hum and a harmonic of any phase are recovered" {
   phase = tau * F64(each(0..120)) / 120.0
   tones = [tone(hum, rate, 0.0, 4000), tone(harmonic, rate, phase, 4000)]
   check_recovered(tones, separated(mix(two_sensors, tones)), closely: 0.99)
+}
+
+// These aren't quite independent, and a blend of them can be more lopsided than either.
+test "a motor that turns in step with the hum is told from it" (seed: u32) {
+  var rng = random.new(seed)
+  (multiple, phase) = (each(0.5, 1.5, 2.0, 3.0), 6.3 * rng.float())
+  hum = List.filled_by(1500, at => (0.31 * F64(at)).sin())
+  motor = List.filled_by(1500, at => (0.31 * multiple * F64(at) + phase).sin())
+  check_with_any_sensors([hum, motor], edit rng)
 }
 
 // README.md warns of this.
