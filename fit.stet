@@ -8,54 +8,6 @@ part of unmix
 // samples' count.
 pub const max_load = 1e307
 
-// A Source without its signal. The fields and methods mean what they do there.
-pub type LearnedSource {
-  pub weights: List<F64>,
-  pub matches: List<F64>,
-  pub recurrences: Size,
-  pub is_noise_like: Bool,
-  pub is_reliable: Bool,
-  tied_length: F64,
-  score: F64,
-  direction: List<F64>,
-}
-
-LearnedSource is Equal
-LearnedSource is Bytes
-
-pub fn LearnedSource.strength(self) -> F64 { @tied_length }
-
-pub fn LearnedSource.stability(self) -> F64 { mean_match(@matches) }
-
-pub fn LearnedSource.non_gaussianity(self) -> F64 { @score }
-
-fn Source.learned(self) -> LearnedSource {
-  LearnedSource {
-    weights: @weights,
-    matches: @matches,
-    recurrences: @recurrences,
-    is_noise_like: @is_noise_like,
-    is_reliable: @is_reliable,
-    tied_length: @tied_length,
-    score: @score,
-    direction: @direction,
-  }
-}
-
-fn LearnedSource.with_signal(self, take signal: List<F64>) -> Source {
-  Source {
-    signal,
-    weights: @weights,
-    matches: @matches,
-    recurrences: @recurrences,
-    is_noise_like: @is_noise_like,
-    is_reliable: @is_reliable,
-    tied_length: @tied_length,
-    score: @score,
-    direction: @direction,
-  }
-}
-
 // What was learned, without any samples.
 pub type Fit {
   // They're in the separation's order.
@@ -220,17 +172,6 @@ spec fn holds_fit(separation: Separation, fit: Fit) -> Bool {
     and separation.independent_channels == fit.independent_channels
     and separation.sources.size == fit.sources.size
     and every at, source in separation.sources { is_same_source(source, fit.sources[at]) }
-}
-
-spec fn is_same_source(source: Source, learned: LearnedSource) -> Bool {
-  identical(source.weights, learned.weights)
-    and identical(source.matches, learned.matches)
-    and source.recurrences == learned.recurrences
-    and source.is_noise_like == learned.is_noise_like
-    and source.is_reliable == learned.is_reliable
-    and identical(source.strength(), learned.strength())
-    and identical(source.non_gaussianity(), learned.non_gaussianity())
-    and identical(source.direction, learned.direction)
 }
 
 // Each sample of each signal depends only on the fit, and on the channels at that moment.

@@ -1,4 +1,4 @@
-// One of the signals that a recording was separated into, and all that's known about it.
+// A source in its two shapes: with its signal in a Separation, and without it in a Fit.
 
 part of unmix
 
@@ -50,6 +50,62 @@ fn mean_match(matches: [F64]) -> F64 { math.sum(matches) / F64(matches.size) }
 // real source, whose score grows with its length.
 pub fn Source.non_gaussianity(self) -> F64 { @score }
 
+// A Source without its signal. The fields and methods mean what they do there.
+//
+// They have to be repeated. Callers use the public ones straight from either type, and a Stet
+// record can't take its fields or methods from another. Nor can the private ones move into a record
+// that both hold, since saved fits have them here, by these names.
+pub type LearnedSource {
+  pub weights: List<F64>,
+  pub matches: List<F64>,
+  pub recurrences: Size,
+  pub is_noise_like: Bool,
+  pub is_reliable: Bool,
+  tied_length: F64,
+  score: F64,
+  direction: List<F64>,
+}
+
+LearnedSource is Equal
+LearnedSource is Bytes
+
+pub fn LearnedSource.strength(self) -> F64 { @tied_length }
+
+pub fn LearnedSource.stability(self) -> F64 { mean_match(@matches) }
+
+pub fn LearnedSource.non_gaussianity(self) -> F64 { @score }
+
+// These two copy the fields one by one, since `..` needs a record of the same type. A new field
+// goes in both, and in is_same_source, by which the claims on fits prove that they copy it
+// faithfully.
+
+fn Source.learned(self) -> LearnedSource {
+  LearnedSource {
+    weights: @weights,
+    matches: @matches,
+    recurrences: @recurrences,
+    is_noise_like: @is_noise_like,
+    is_reliable: @is_reliable,
+    tied_length: @tied_length,
+    score: @score,
+    direction: @direction,
+  }
+}
+
+fn LearnedSource.with_signal(self, take signal: List<F64>) -> Source {
+  Source {
+    signal,
+    weights: @weights,
+    matches: @matches,
+    recurrences: @recurrences,
+    is_noise_like: @is_noise_like,
+    is_reliable: @is_reliable,
+    tied_length: @tied_length,
+    score: @score,
+    direction: @direction,
+  }
+}
+
 fn Source.is_finite(self) -> Bool {
   are_finite(@signal)
     and are_finite(@weights)
@@ -60,3 +116,16 @@ fn Source.is_finite(self) -> Bool {
 }
 
 fn are_finite(values: [F64]) -> Bool { values.all(value => value.is_finite()) }
+
+// The claims on fits are written in terms of this definition.
+
+spec fn is_same_source(source: Source, learned: LearnedSource) -> Bool {
+  identical(source.weights, learned.weights)
+    and identical(source.matches, learned.matches)
+    and source.recurrences == learned.recurrences
+    and source.is_noise_like == learned.is_noise_like
+    and source.is_reliable == learned.is_reliable
+    and identical(source.strength(), learned.strength())
+    and identical(source.non_gaussianity(), learned.non_gaussianity())
+    and identical(source.direction, learned.direction)
+}
