@@ -158,8 +158,6 @@ fn Separation.extended_to(self, channels: [List<F64>], found: [Size]) -> Separat
   claim if succeeds { holds_fit(result, @fit()) }
   claim if succeeds {
     result.sources.count(each => each.is_noise_like) == @sources.count(each => each.is_noise_like)
-  } by {
-    if succeeds { same_count_of_noise(@sources, result.sources) }
   }
 
   @fit().cover(channels, @discarded, found)
@@ -174,11 +172,6 @@ proof fn nothing_is_left_out(channels: [List<F64>], skipped: [Stretch], found: [
   claim found.is_empty() and identical(stretches.cut(channels, left_out), channels)
 
   prove found.is_empty() or left_out[skipped.size].1 == found[0] + 1
-}
-
-proof fn same_count_of_noise(a: [Source], b: [Source]) {
-  require a.size == b.size and every at in 0..a.size { a[at].is_noise_like == b[at].is_noise_like }
-  claim a.count(each => each.is_noise_like) == b.count(each => each.is_noise_like)
 }
 
 // The claims above are written in terms of these definitions.
